@@ -38,6 +38,7 @@ pub table Ground | description: Str {
 // Rows count from the north, and columns from the west.
 pub data Site {
   number: Int,
+  region: Region,
   kind: Kind,
   ground: Ground,
   column: Int,
@@ -54,13 +55,14 @@ pub data Island { shores: List<Shore>, sites: List<Site> }
 
 pub fn dredge(edit rng: random.Rng) -> Island {
   var island = Island { shores: coastline(edit rng), sites: [] }
-  for _ in Region.all {
+  for region in Region.all {
     grounds = rng.sample(Ground.all, sites_per_district)
     for slot, kind in district_kinds(edit rng) {
       number = island.sites.size + 1
       column = first_site_column + (number - 1) * columns_per_site
       island.sites.push(Site {
         number,
+        region,
         kind,
         ground: grounds[slot],
         column,

@@ -1,0 +1,17 @@
+// Small tools for putting English on an 80-column terminal.
+import unicode/wrapping
+
+const line_width = 78
+
+// Wraps a paragraph. `label` begins its first line, and the other lines are indented to match.
+pub fn wrap(text: Str, label: Str = "") -> Text {
+  rows = wrapping.at_spaces(text, F64(line_width - label.size), word => F64(word.char_count()))
+  label + rows.join("\n" + " ".repeat(label.size))
+}
+
+pub fn capitalize(text: Str) -> Text {
+  text.first_chars(1).upper_ascii() + text.trim_prefix(text.first_chars(1))
+}
+
+expect wrap("word ".repeat(16), "1. ") == "1. {"word ".repeat(14)}word\n   word"
+expect capitalize("the goat") == "The goat" and capitalize("") == ""

@@ -1,19 +1,19 @@
 // Turns each line that the player types into a reply. It uses no ports.
-import random
 import ./chart
-import ./happenings { Happening }
-import ./island { Island }
-import ./prose { capitalize, wrap }
+import ./names
+import ./prose { wrap }
+import ./reports
+import ./world { World }
 
 table Command | operand: Str | purpose: Str {
-  look        | ""           | "see where you're standing"
+  name        | "WORDS"      | "name this place anything you like, or pick a, b or c"
+  survey      | ""           | "let the crew name all the places that are left"
   walk        | "[PLACE]"    | "go to a place, or to the next one"
-  map         | ""           | "draw the island"
+  look        | ""           | "see where you're standing"
+  map         | ""           | "draw the island, and list its names"
   help        | ""           | "show this list"
   quit        | ""           | "leave the island"
 }
-
-const idea_letters: List<Text> = ["a", "b", "c"]
 
 // A command that can't be carried out, and so has changed nothing.
 data Refusal { reason: Text }
@@ -21,26 +21,23 @@ data Refusal { reason: Text }
 fn refusal(reason: Str) -> Refusal { Refusal { reason } }
 
 pub type Session {
-  seed: Int,
-  land: Island,
-  happenings: List<Happening>,
-  // The index of the site where the player stands.
+  history: World,
+  // The index of the place where the player stands.
   here: Int = 0,
   pub readonly has_quit: Bool = false,
 }
 
-pub fn Session.new(seed: Int) -> Session {
-  var rng = random.new(seed)
-  land = island.dredge(edit rng)
-  Session { seed, happenings: happenings.deal(land, edit rng), land }
-}
+pub fn Session.new(seed: Int) -> Session { Session { history: World(seed) } }
 
 pub fn Session.welcome(self) -> Text {
   opening = wrap(
     "The dredgers have finished, and nothing here has a name. Walk the island and call each place "
-      + "after whatever happens there. Type help for the commands."
+      + "after whatever happens there: type name a, name b, name c, or name and words of your "
+      + "own. Type survey to leave the rest to the crew, or help for more."
   )
-  ["NAMES ON NEW LAND (island {@seed})", chart.draw(@land), opening, @look()].join("\n\n")
+  ["NAMES ON NEW LAND (island {@history.seed})", chart.draw(@history.land), opening, @look()].join(
+    "\n\n"
+  )
 }
 
 pub fn Session.answer(edit self, line: Str) -> Text {
@@ -56,13 +53,15 @@ fn Session.obey(edit self, verb: Str, operand: Str) -> Text {
   }
 
   match command {
-    :look => @look()
+    :name => @name_here(operand)
+    :survey => @survey()
     :walk => @walk(operand)
-    :map => chart.draw(@land)
+    :look => @look()
+    :map => "{chart.draw(@history.land)}\n\n{reports.roll(@history)}"
     :help => help()
     :quit => {
       @has_quit = true
-      "The tide comes in. This was island {@seed}."
+      "The tide comes in. This was island {@history.seed}."
     }
   }
 }
@@ -76,24 +75,44 @@ fn help() -> Text {
 
 // Returns the index of the place that the player means.
 fn Session.find_place(self, operand: Str) -> Int {
-  if operand.to_int() is some(number) and 1 <= number <= @land.sites.size { return number - 1 }
-  fail refusal("There's no such place. They are numbered from 1 to {@land.sites.size}.")
+  if operand.to_int() is some(number) and 1 <= number <= @history.places.size { return number - 1 }
+  fail refusal("There's no such place. They are numbered from 1 to {@history.places.size}.")
 }
 
 fn Session.walk(edit self, operand: Str) -> Text {
-  @here = if operand.is_empty() { (@here + 1) % @land.sites.size } else { @find_place(operand) }
+  @here = if operand.is_empty() { (@here + 1) % @history.places.size } else { @find_place(operand) }
   @look()
 }
 
-fn Session.look(self) -> Text {
-  site = @land.sites[@here]
-  happening = @happenings[@here]
-  setting = "A {site.kind.name} in {site.region.title}, {site.feet_high.with_noun("foot", "feet")} "
-    + "above the tide and {site.paces_across} paces across. {site.ground.description}"
-  var lines = [wrap(setting, "{site.number}.".pad_end(4)), wrap(happening.story, "    ")].list()
-  for at, idea in happening.ideas {
-    lines.push("      {idea_letters[at]}) {idea} {capitalize(site.kind.name)}")
+fn Session.look(self) -> Text { reports.scene(@history.places[@here]) }
+
+fn Session.name_here(edit self, typed: Str) -> Text {
+  place = @history.places[@here]
+  if place.lineage is not none {
+    fail refusal("This is already {place.title()}, and a place is named only once.")
   }
 
-  lines.join("\n")
+  name = if reports.idea_letters.find(typed.lower_ascii()) is some(pick) {
+    place.ideas()[pick]
+  } else {
+    names.parse(typed) catch problem { fail refusal(problem.reason) }
+  }
+
+  @history.name_place(@here, name)
+  "{wrap("You write it on the map: {name.written()}.")}\n\n{@move_on()}"
 }
+
+// Walks to the next place that needs a name, if there is one.
+fn Session.move_on(edit self) -> Text {
+  if @history.unnamed_count() == 0 { return all_named }
+  while @history.places[@here].lineage is not none { @here = (@here + 1) % @history.places.size }
+  @look()
+}
+
+fn Session.survey(edit self) -> Text {
+  if @history.unnamed_count() == 0 { fail refusal("There's nothing left to name.") }
+  @history.survey()
+  ["The crew fan out with pencils.", reports.roll(@history), all_named].join("\n\n")
+}
+
+const all_named = "Every place has its name."

@@ -12,3 +12,28 @@ test "there's no walking off the map" {
     .starts_with("There's no such place.")
   expect game.here == 0
 }
+
+test "naming a place moves on to the next one that needs a name" {
+  var game = Session.new(7)
+  _ = game.answer("walk 2")
+  expect game.answer("name C").starts_with("You write it on the map: Brave Crab Landing.\n\n3. ")
+  _ = game.answer("walk 1")
+  expect game.answer("name port mabel").starts_with("You write it on the map: Port Mabel.\n\n3. ")
+  expect game.answer("map").contains("   1 landing  Port Mabel\n   2 landing  Brave Crab Landing\n")
+}
+
+test "a place is named only once, even by the crew" {
+  var game = Session.new(7)
+  _ = game.answer("name Port Mabel")
+  _ = game.answer("walk 1")
+  expect game.answer("name Port Ethel").starts_with("This is already Port Mabel")
+  expect game.answer("survey").contains("Port Mabel")
+  expect game.history.unnamed_count() == 0
+  expect game.answer("survey") == "There's nothing left to name."
+}
+
+test "a name that's refused leaves the place unnamed" {
+  var game = Session.new(7)
+  expect not game.answer(each("name", "name ...", "name Pier 9")).contains("You write")
+  expect game.history.unnamed_count() == 15 and game.here == 0
+}

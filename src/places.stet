@@ -1,0 +1,19 @@
+// A site, together with all that people have made of it.
+import ./happenings { Happening }
+import ./island { Site }
+import ./lineage { Lineage }
+import ./names { Name }
+
+// A place has no lineage until it's named.
+pub data Place { site: Site, happening: Happening, lineage: Lineage? = none }
+
+pub fn Place.name(self) -> Name? { (try @lineage).name() }
+
+pub fn Place.title(self) -> Text { @name()?.written() else "(no name yet)" }
+
+// The names that the happening suggests.
+pub fn Place.ideas(self) -> List<Name> {
+  @happening.ideas.map(idea => {
+    names.parse("{idea} {@site.kind.name}") catch _ { panic("the ideas are plain English") }
+  })
+}

@@ -29,8 +29,10 @@ pub fn parse(typed: Str) -> Name {
 
   words = plain.split_in(separators).filter(word => word.bytes.any(b => b.is_letter()))
   if words.is_empty() { fail Unsayable.no_letters }
-  Name { parts: words.map(word => Part { spelling: word, meaning: word.lower_ascii() }) }
+  Name { parts: words.map(english) }
 }
+
+pub fn english(word: Str) -> Part { Part { spelling: word, meaning: word.lower_ascii() } }
 
 pub fn Part.is_little(self) -> Bool { little_words.has(@meaning) }
 
@@ -40,4 +42,15 @@ pub fn Name.written(self) -> Text {
       .map(part => if part.is_little() { part.spelling } else { capitalize(part.spelling) })
       .join(" ")
   )
+}
+
+// Two names are the same if they have the same letters in the same order.
+pub fn Name.letters(self) -> Text { @written().lower_ascii().replace(" ", "").replace("'", "") }
+
+pub fn Name.has_meaning(self, meaning: Str) -> Bool { @parts.any(part => part.meaning == meaning) }
+
+pub fn Name.qualified(self, take qualifier: Part) -> Name {
+  var longer = copy self
+  longer.parts.insert(0, qualifier)
+  longer
 }

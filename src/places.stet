@@ -9,6 +9,10 @@ pub data Place { site: Site, happening: Happening, lineage: Lineage? = none }
 
 pub fn Place.name(self) -> Name? { (try @lineage).name() }
 
+pub fn Place.is_called(self, name: Name) -> Bool {
+  @name() is some(own) and own.letters() == name.letters()
+}
+
 pub fn Place.title(self) -> Text { @name()?.written() else "(no name yet)" }
 
 // The names that the happening suggests.

@@ -13,5 +13,12 @@ pub fn capitalize(text: Str) -> Text {
   text.first_chars(1).upper_ascii() + text.trim_prefix(text.first_chars(1))
 }
 
+// Joins items as in "a, b and c".
+pub fn listed(items: [Text]) -> Text {
+  if items.size <= 2 { return items.join(" and ") }
+  "{items[..items.size - 1].join(", ")} and {items[items.size - 1]}"
+}
+
+expect listed(["a"]) == "a" and listed(["a", "b", "c"]) == "a, b and c"
 expect wrap("word ".repeat(16), "1. ") == "1. {"word ".repeat(14)}word\n   word"
 expect capitalize("the goat") == "The goat" and capitalize("") == ""

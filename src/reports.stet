@@ -39,3 +39,24 @@ pub fn roll(history: World) -> Text {
 
   lines.join("\n")
 }
+
+// Returns a paragraph for each word that a place has gained since `before`.
+pub fn new_distinctions(before: [Place], after: [Place]) -> List<Text> {
+  var paragraphs = List<Text>()
+  for at, place in after {
+    record = place.lineage else continue
+    already_told = before[at].lineage?.steps.size else 0
+    for step in already_told..record.steps.size {
+      :distinguished(distinction, rivals) = record.steps[step].change
+      paragraphs.push(
+        numbered(
+          place,
+          "{record.name_before(step).written()} is also the name of {prose.listed(rivals.map(number => "no. {number}"))}, "
+            + "so this one becomes {record.steps[step].name.written()}, because {distinction.reason()}.",
+        )
+      )
+    }
+  }
+
+  paragraphs
+}

@@ -98,8 +98,11 @@ fn Session.name_here(edit self, typed: Str) -> Text {
     names.parse(typed) catch problem { fail refusal(problem.reason) }
   }
 
+  before = @history.places
   @history.name_place(@here, name)
-  "{wrap("You write it on the map: {name.written()}.")}\n\n{@move_on()}"
+  written = wrap("You write it on the map: {name.written()}.")
+  paragraphs = [written] + reports.new_distinctions(before, @history.places) + [@move_on()]
+  paragraphs.join("\n\n")
 }
 
 // Walks to the next place that needs a name, if there is one.

@@ -4,6 +4,7 @@ import ./happenings
 import ./island { Island }
 import ./lineage { Lineage, Naming }
 import ./names { Name }
+import ./namesakes
 import ./places { Place }
 
 pub type World {
@@ -30,6 +31,7 @@ pub fn World.name_place(edit self, at: Int, take name: Name) {
   require 0 <= at < @places.size and @places[at].lineage is none
 
   @places[at].lineage = Lineage(Naming { name, occasion: @places[at].happening.story })
+  namesakes.tell_apart(edit @places)
 }
 
 // Names each place that's still unnamed, after what happened there.

@@ -1,0 +1,92 @@
+// What a people can pronounce: the words that they coin, and what they make of other people's.
+import random
+import ./sounds { Sound }
+
+// A syllable is a vowel, which may have a consonant before it and one of the `endings` after it.
+// The first vowel is the one that they slip between consonants.
+pub data Accent { consonants: List<Sound>, endings: List<Sound>, vowels: List<Sound> }
+  where consonants.size > 0 and vowels.size > 0
+
+// These are chosen by hand, since languages with sounds drawn at random all look alike.
+pub const all: List<Accent> = [
+  Accent("p t k f h m n l w", "", "a e i o u"),
+  Accent("b d g t k f v th s h m n l r", "k d g s n l r m", "e a i o u"),
+  Accent("b d t k j f s z sh kh h m n l r w y", "b d z sh m n l r", "a i u"),
+  Accent("p t k v s h m n l r y", "t s n l", "i a e o u"),
+  Accent("b d g t k ch s z sh h m n r w y", "n", "u a e i o"),
+  Accent("p b d g k v th s m n l r w", "th d n l r s", "e a i o"),
+  Accent("p t k ch s sh m n l w y", "k l n sh", "i a e o"),
+  Accent("p b t d k g j s h m n l r y", "ng k t m n r", "a e i o u"),
+  Accent("b d t k g ch v z sh m n l r", "v k sh r n", "o a e i u"),
+]
+
+fn Accent.new(consonants: Str, endings: Str, vowels: Str) -> Accent {
+  Accent {
+    consonants: sounds.read_plainly(consonants),
+    endings: sounds.read_plainly(endings),
+    vowels: sounds.read_plainly(vowels),
+  }
+}
+
+pub fn Accent.coin(self, syllables: Int, edit rng: random.Rng) -> List<Sound> {
+  var word = List<Sound>()
+  for syllable in 0..syllables {
+    if syllable > 0 or rng.chance(0.88) { word.push(@consonants[rng.below(@consonants.size)]) }
+    word.push(@vowels[rng.below(@vowels.size)])
+    is_closed =
+      rng.chance(if syllables == 1 { 0.8 } else if syllable == syllables - 1 { 0.35 } else { 0.12 })
+    if is_closed and rng.choice(@endings) is some(ending) { word.push(ending) }
+  }
+
+  word
+}
+
+// Returns the nearest thing to a foreign word that this people can say. It always has a vowel.
+pub fn Accent.adapt(self, foreign: [Sound]) -> List<Sound> {
+  var word = List<Sound>()
+  for at, sound in foreign {
+    follows_vowel = word.last() is some(previous) and previous.is_vowel()
+    precedes_vowel = foreign.get(at + 1) is some(next) and next.is_vowel()
+    if sound.is_vowel() {
+      vowel = nearest(@vowels, sound)
+      if word.last() != vowel { word.push(vowel) }
+    } else if precedes_vowel {
+      word.push(nearest(@consonants, sound))
+    } else if follows_vowel and @ending_like(sound) is some(ending) {
+      word.push(ending)
+    } else if follows_vowel or word.is_empty() {
+      word.extend([nearest(@consonants, sound), @vowels[0]])
+    }  // The rest of a cluster is dropped.
+  }
+
+  if word.is_empty() { word.push(@vowels[0]) }
+  word
+}
+
+// Cuts a word that's already in this accent down to its first syllables.
+pub fn Accent.clip(self, word: [Sound], syllables: Int) -> List<Sound> {
+  var clipped = List<Sound>(), left = syllables
+  for sound in word {
+    if left == 0 {
+      if @endings.has(sound) { clipped.push(sound) }
+      break
+    }
+
+    clipped.push(sound)
+    if sound.is_vowel() { left -= 1 }
+  }
+
+  clipped
+}
+
+fn Accent.ending_like(self, sound: Sound) -> Sound? {
+  if @endings.is_empty() { return none }
+  ending = nearest(@endings, sound)
+  if sounds.difference(ending, sound) <= 2 { ending } else { none }
+}
+
+fn nearest(choices: [Sound], sound: Sound) -> Sound {
+  require choices.size > 0
+
+  choices.min_by(choice => sounds.difference(choice, sound)) else panic("there's a choice")
+}

@@ -1,0 +1,36 @@
+fn said(accent: Int, word: Str) -> Text {
+  sounds.spell(all[accent].adapt(sounds.read_english(word)))
+}
+
+expect ["goat", "creek", "landing"].map(word => said(0, word)) == ["kota", "kalika", "lanatina"]
+expect ["goat", "creek", "landing"].map(word => said(1, word)) == ["god", "kerik", "landin"]
+expect sounds.spell(all[1].clip(sounds.read_plainly("landin"), 1)) == "lan"
+expect sounds.spell(all[0].clip(sounds.read_plainly("lanatina"), 2)) == "lana"
+
+fn can_say(accent: Accent, word: [Sound]) -> Bool {
+  for at, sound in word {
+    is_fine = if sound.is_vowel() {
+      accent.vowels.has(sound)
+    } else if word.get(at + 1) is some(next) and next.is_vowel() {
+      accent.consonants.has(sound)
+    } else {
+      at > 0 and word[at - 1].is_vowel() and accent.endings.has(sound)
+    }
+
+    if not is_fine { return false }
+  }
+
+  sounds.syllable_count(word) > 0
+}
+
+test "a people can say whatever they borrow, clip or coin" (foreign: List<Sound>, seed: Int) {
+  var rng = random.new(seed)
+  for accent in all {
+    borrowed = accent.adapt(foreign)
+    expect can_say(accent, borrowed)
+    expect can_say(accent, accent.clip(borrowed, rng.between(1, 3)))
+
+    own = accent.coin(rng.between(1, 3), edit rng)
+    expect can_say(accent, own) and accent.adapt(own) == own
+  }
+}

@@ -1,0 +1,15 @@
+fn said(word: Str) -> Text { spell(read_english(word)) }
+
+expect ["Goat", "creek", "hill", "kettle", "cheese", "bridge"].map(said)
+  == ["got", "krik", "hil", "ketel", "chis", "brij"]
+
+expect ["the", "yellow", "Mabel's", "quay", "knight"].map(said)
+  == ["the", "yelo", "mabels", "kwe", "nait"]
+
+expect read_plainly("shang") == [:sh, :a, :ng]
+expect difference(:p, :b) < difference(:p, :k) < difference(:p, :l) < difference(:p, :a)
+
+test "the difference between sounds is the same both ways" (a: Sound, b: Sound) {
+  expect difference(a, b) == difference(b, a)
+  expect (difference(a, b) == 0) == (a == b)
+}

@@ -1,11 +1,26 @@
 // A name, and the parts that it's made of.
 import unicode
 import ./prose { capitalize }
+import ./sounds { Sound }
+import ./vocabulary
 
-// `meaning` is the lower-case English word that the part stands for.
-pub data Part { spelling: Text, meaning: Text }
+pub const english_name = "English"
 
-pub data Name { parts: List<Part> } where parts.size > 0
+// `meaning` is the lower-case English for what the part meant in its `language`. A fossil is a part
+// that has been borrowed for its sound, so that only the gazetteer still knows what it means.
+pub data Part {
+  spelling: Text,
+  sounds: List<Sound>,
+  meaning: Text,
+  language: Text,
+  is_fossil: Bool = false,
+}
+
+// A language that's head first says "Hill Goat".
+pub data Style { is_head_first: Bool = false, is_hyphenated: Bool = false }
+
+// The parts are kept in English order, whatever the style.
+pub data Name { parts: List<Part>, style: Style = Style {} } where parts.size > 0
 
 pub table Unsayable | reason: Str {
   no_letters        | "A name needs at least one letter."
@@ -13,7 +28,6 @@ pub table Unsayable | reason: Str {
 }
 
 const separators = ascii_set(" \t-,.!?\"")
-const little_words: List<Text> = ["a", "an", "and", "at", "by", "in", "of", "on", "the", "to"]
 
 // Reads a name as the player typed it. Accents and punctuation are dropped, but not apostrophes.
 pub fn parse(typed: Str) -> Name {
@@ -32,20 +46,41 @@ pub fn parse(typed: Str) -> Name {
   Name { parts: words.map(english) }
 }
 
-pub fn english(word: Str) -> Part { Part { spelling: word, meaning: word.lower_ascii() } }
+pub fn english(word: Str) -> Part {
+  Part {
+    spelling: word,
+    sounds: sounds.read_english(word),
+    meaning: word.lower_ascii(),
+    language: english_name,
+  }
+}
 
-pub fn Part.is_little(self) -> Bool { little_words.has(@meaning) }
+// The parts in the order that they're said.
+pub fn Name.spoken(self) -> List<Part> {
+  if @style.is_head_first { @parts.reversed() } else { @parts }
+}
 
+// Fossils run together, since nobody knows where one ends and the next begins.
 pub fn Name.written(self) -> Text {
-  capitalize(
-    @parts
-      .map(part => if part.is_little() { part.spelling } else { capitalize(part.spelling) })
-      .join(" ")
-  )
+  var text = "", follows_fossil = false
+  for part in @spoken() {
+    is_fused = part.is_fossil and follows_fossil
+    is_little = not part.is_fossil and vocabulary.role(part.meaning) == :little
+    if not text.is_empty() and not is_fused {
+      text.push(if @style.is_hyphenated { '-' } else { ' ' })
+    }
+
+    text.add(if is_fused or is_little { part.spelling } else { capitalize(part.spelling) })
+    follows_fossil = part.is_fossil
+  }
+
+  capitalize(text)
 }
 
 // Two names are the same if they have the same letters in the same order.
-pub fn Name.letters(self) -> Text { @written().lower_ascii().replace(" ", "").replace("'", "") }
+pub fn Name.letters(self) -> Text {
+  @spoken().map(part => part.spelling).join("").lower_ascii().replace("'", "")
+}
 
 pub fn Name.has_meaning(self, meaning: Str) -> Bool { @parts.any(part => part.meaning == meaning) }
 

@@ -4,3 +4,12 @@ expect parse(" St. Zoë’s   half-moon! ").written() == "St Zoe's Half Moon"
 expect parse("Goat HILL").parts.map(part => part.meaning) == ["goat", "hill"]
 expect parse(each("", " - ", "'")) fails Unsayable.no_letters
 expect parse(each("Hill 60", "丘", "Goat\u{1b}[2J")) fails Unsayable.strange_marks
+
+test "a name is written in its language's order, with its fossils run together" {
+  var name = parse("upper goat hill hill")
+  for at in 1..=2 { name.parts[at].is_fossil = true }
+  expect name.written() == "Upper Goathill Hill"
+
+  name.style = Style { is_head_first: true, is_hyphenated: true }
+  expect name.written() == "Hill-Hillgoat-Upper" and name.letters() == "hillhillgoatupper"
+}

@@ -1,16 +1,22 @@
 // The record of one place's name: an original naming, and every step from there to the present.
+import ./adoption
 import ./distinctions { Distinction }
 import ./island { Site }
+import ./languages { Language }
 import ./names { Name }
+import ./peoples { People }
 
 // The one original naming, and what had just happened there.
 pub data Naming { name: Name, occasion: Text }
 
-// `rivals` has the numbers of the other places that had the same name.
-pub type Change = distinguished(Distinction, rivals: List<Int>)
+pub type Change =
+  | borrowed
+  // `rivals` has the numbers of the other places that had the same name.
+  | distinguished(Distinction, rivals: List<Int>)
 
-// `name` is what the change made of the name before it.
-pub data Step { change: Change, name: Name }
+// `name` is what the change made of the name before it. `by` names the language of those who made
+// it.
+pub data Step { by: Text, change: Change, name: Name }
 
 // There's no field for the present name, so the only way to change it is to record a step.
 pub type Lineage { pub readonly origin: Naming, pub readonly steps: List<Step> }
@@ -31,9 +37,24 @@ pub fn Lineage.name_before(self, step: Int) -> Name {
   if step == 0 { @origin.name } else { @steps[step - 1].name }
 }
 
-pub fn Lineage.distinguish(edit self, distinction: Distinction, site: Site, rivals: [Site]) {
+pub fn Lineage.borrow(edit self, people: People) {
+  name = adoption.borrow(@name(), people)
+  @steps.push(Step { by: people.language.name, change: :borrowed, name })
+}
+
+pub fn Lineage.distinguish(
+  edit self,
+  language: Language,
+  distinction: Distinction,
+  site: Site,
+  rivals: [Site],
+) {
   proved require distinction.is_true(site, rivals)
 
-  name = @name().qualified(names.english(distinction.word()))
-  @steps.push(Step { change: :distinguished(distinction, rivals.map(rival => rival.number)), name })
+  name = @name().qualified(language.word(distinction.word()))
+  @steps.push(Step {
+    by: language.name,
+    change: :distinguished(distinction, rivals.map(rival => rival.number)),
+    name,
+  })
 }

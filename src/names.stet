@@ -60,6 +60,10 @@ pub fn Name.spoken(self) -> List<Part> {
   if @style.is_head_first { @parts.reversed() } else { @parts }
 }
 
+pub fn from_spoken(take spoken: List<Part>, style: Style) -> Name {
+  Name { parts: if style.is_head_first { spoken.reversed() } else { spoken }, style }
+}
+
 // Fossils run together, since nobody knows where one ends and the next begins.
 pub fn Name.written(self) -> Text {
   var text = "", follows_fossil = false

@@ -1,4 +1,5 @@
 import ./world { World }
+import ./distinctions { Comparison }
 import ./island
 
 // Island 7's West End has these sites:

@@ -1,5 +1,7 @@
 // Describes the island as it stands.
 import ./island { Region }
+import ./lineage { Step }
+import ./peoples { People }
 import ./places { Place }
 import ./prose { capitalize, wrap }
 import ./world { World }
@@ -47,7 +49,7 @@ pub fn new_distinctions(before: [Place], after: [Place]) -> List<Text> {
     record = place.lineage else continue
     already_told = before[at].lineage?.steps.size else 0
     for step in already_told..record.steps.size {
-      :distinguished(distinction, rivals) = record.steps[step].change
+      :distinguished(distinction, rivals) = record.steps[step].change else continue
       paragraphs.push(
         numbered(
           place,
@@ -59,4 +61,39 @@ pub fn new_distinctions(before: [Place], after: [Place]) -> List<Text> {
   }
 
   paragraphs
+}
+
+// Tells how a people arrived, and what they made of each name.
+pub fn wave(history: World, people: People) -> Text {
+  where_to = if people.regions.size == Region.all.size {
+    "the whole island"
+  } else {
+    prose.listed(people.regions.map(region => region.title))
+  }
+
+  var lines: List<Text> = [
+    wrap(
+      "YEAR {people.year}. The {people.language.name} come as {people.calling.name}, and settle {where_to}. {people.calling.arrival}"
+    ),
+  ]
+  for region in people.regions {
+    lines.push("\n{capitalize(region.title)}")
+    for place in history.places.filter(place => place.site.region == region) {
+      record = place.lineage else continue
+      first = record.steps.find_where(step => step.by == people.language.name) else continue
+      changes = record.steps[first..].filter(step => step.by == people.language.name).map(in_brief)
+      lines.push(numbered(place, "{record.name_before(first).written()} > {changes.join(" > ")}"))
+    }
+  }
+
+  lines.join("\n")
+}
+
+fn in_brief(step: Step) -> Text {
+  how = match step.change {
+    :borrowed => "borrowed"
+    :distinguished(distinction, _) => "'{distinction.word()}' added, to tell it apart"
+  }
+
+  "{step.name.written()} ({how})"
 }

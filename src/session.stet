@@ -1,6 +1,7 @@
 // Turns each line that the player types into a reply. It uses no ports.
 import ./chart
 import ./names
+import ./peoples { Calling }
 import ./prose { wrap }
 import ./reports
 import ./world { World }
@@ -8,6 +9,7 @@ import ./world { World }
 table Command | operand: Str | purpose: Str {
   name        | "WORDS"      | "name this place anything you like, or pick a, b or c"
   survey      | ""           | "let the crew name all the places that are left"
+  settle      | "[CALLING]"  | "bring the next wave of settlers"
   walk        | "[PLACE]"    | "go to a place, or to the next one"
   look        | ""           | "see where you're standing"
   map         | ""           | "draw the island, and list its names"
@@ -55,6 +57,7 @@ fn Session.obey(edit self, verb: Str, operand: Str) -> Text {
   match command {
     :name => @name_here(operand)
     :survey => @survey()
+    :settle => @settle(operand)
     :walk => @walk(operand)
     :look => @look()
     :map => "{chart.draw(@history.land)}\n\n{reports.roll(@history)}"
@@ -70,7 +73,7 @@ fn help() -> Text {
   rows = Command.all.map(
     command => wrap(command.purpose, "  {command.name} {command.operand}".pad_end(22))
   )
-  "{rows.join("\n")}\n\nA PLACE is its number on the map."
+  "{rows.join("\n")}\n\nA PLACE is its number on the map.\n{wrap(calling_hint())}"
 }
 
 // Returns the index of the place that the player means.
@@ -118,4 +121,23 @@ fn Session.survey(edit self) -> Text {
   ["The crew fan out with pencils.", reports.roll(@history), all_named].join("\n\n")
 }
 
-const all_named = "Every place has its name."
+const all_named = "Every place has its name. Type settle to see who comes next."
+
+fn calling_hint() -> Text {
+  "The callings are {prose.listed(Calling.all.map(calling => calling.name))}."
+}
+
+fn Session.settle(edit self, operand: Str) -> Text {
+  calling = Calling.from_name(operand.lower_ascii())
+  if calling is none and not operand.is_empty() { fail refusal(calling_hint()) }
+
+  unnamed = @history.unnamed_count()
+  if unnamed > 0 {
+    fail refusal(
+      "Nobody will come while the map has {unnamed.with_noun("blank", "blanks")} on it. Go on naming, or type survey."
+    )
+  }
+
+  @history.settle(calling)
+  reports.wave(@history, @history.settlers[@history.settlers.size - 1])
+}

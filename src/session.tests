@@ -37,3 +37,13 @@ test "a name that's refused leaves the place unnamed" {
   expect not game.answer(each("name", "name ...", "name Pier 9")).contains("You write")
   expect game.history.unnamed_count() == 15 and game.here == 0
 }
+
+test "settlers wait for the map to be finished, and come as they're asked to" {
+  var game = Session.new(7)
+  expect game.answer("settle").starts_with("Nobody will come while the map has 15 blanks on it.")
+  _ = game.answer("survey")
+  expect game.answer("settle tourists")
+    == "The callings are traders, farmers, pilgrims and raiders."
+  expect game.history.settlers.is_empty()
+  expect game.answer("settle Raiders").contains("come as raiders, and settle the whole island.")
+}

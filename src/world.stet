@@ -1,17 +1,29 @@
 // The island's history. Every change to a name goes through here.
 import random
+import ./accents { Accent }
 import ./happenings
-import ./island { Island }
+import ./island { Island, Region }
+import ./languages
 import ./lineage { Lineage, Naming }
 import ./names { Name }
 import ./namesakes
+import ./peoples { Calling, People }
 import ./places { Place }
+import ./prose { capitalize }
+import ./sounds
+import ./vocabulary
+
+pub const founding_year = 1
 
 pub type World {
   pub readonly seed: Int,
   pub readonly land: Island,
   // A place's index is one less than its number.
   pub readonly places: List<Place>,
+  // In order of arrival. The dredgers aren't among them.
+  pub readonly settlers: List<People> = [],
+  // The waves take these in turn, so that neighbours in time don't sound alike.
+  accents: List<Accent>,
   rng: random.Rng,
 }
 
@@ -21,7 +33,7 @@ pub fn World.new(seed: Int) -> World {
   dealt = happenings.deal(land, edit rng)
   places =
     List.filled_by(land.sites.size, at => Place { site: land.sites[at], happening: dealt[at] })
-  World { seed, land, places, rng }
+  World { seed, land, places, accents: rng.sample(accents.all, accents.all.size), rng }
 }
 
 pub fn World.unnamed_count(self) -> Int { @places.count(place => place.lineage is none) }
@@ -31,7 +43,7 @@ pub fn World.name_place(edit self, at: Int, take name: Name) {
   require 0 <= at < @places.size and @places[at].lineage is none
 
   @places[at].lineage = Lineage(Naming { name, occasion: @places[at].happening.story })
-  namesakes.tell_apart(edit @places)
+  namesakes.tell_apart(edit @places, languages.english())
 }
 
 // Names each place that's still unnamed, after what happened there.
@@ -42,4 +54,51 @@ pub fn World.survey(edit self) {
     pick = @rng.below(ideas.size)
     @name_place(at, ideas[pick])
   }
+}
+
+// Brings the next wave of settlers, whose calling is left to chance if it's none.
+pub fn World.settle(edit self, calling: Calling?) {
+  require @unnamed_count() == 0
+
+  people = @next_people(calling)
+  for edit place in @places {
+    if not people.regions.has(place.site.region) { continue }
+    edit record = place.lineage else panic("every place is named before anyone settles")
+    record.borrow(people)
+  }
+
+  namesakes.tell_apart(edit @places, people.language)
+  @settlers.push(people)
+}
+
+fn World.next_people(edit self, calling: Calling?) -> People {
+  accent = @accents[@settlers.size % @accents.size]
+  taken = Set.of(@settlers.map(people => people.language.name.lower_ascii()))
+  name = capitalize(sounds.spell(languages.coin_unused(accent, 2, taken, edit @rng)))
+
+  // A later wave may leave one district alone, so that the map ends up in several languages.
+  var regions = Region.all.list()
+  if not @settlers.is_empty() and @rng.chance(0.4) { regions.remove(@rng.below(regions.size)) }
+
+  People {
+    language: languages.invent(name, accent, @meanings(), edit @rng),
+    accent,
+    calling: calling else Calling.all[@rng.below(Calling.all.size)],
+    year: (@settlers.last()?.year else founding_year) + @rng.between(70, 190),
+    regions,
+  }
+}
+
+// Every language has the common words, and those that the player brought. A word with an
+// apostrophe, such as "Mabel's", is taken for somebody's name, which no language has a word for.
+fn World.meanings(self) -> List<Text> {
+  var meanings = Set.of(vocabulary.roles.keys())
+  for place in @places {
+    record = place.lineage else continue
+    for part in record.origin.name.parts {
+      if not part.meaning.contains("'") { meanings.add(part.meaning) }
+    }
+  }
+
+  meanings.keys()
 }

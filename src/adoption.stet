@@ -1,0 +1,55 @@
+// What settlers can make of a name that they find.
+import ./names { Name, Part }
+import ./peoples { People }
+import ./sounds
+import ./vocabulary
+
+// A borrowed name wears down to this length, which also keeps names from growing without end.
+const max_syllables = 4
+
+// Keeps the sound of a name as well as the people can say it, and loses its meaning.
+pub fn borrow(name: Name, people: People) -> Name {
+  var parts = surviving(name.spoken())
+  for edit part in parts {
+    part.sounds = people.accent.clip(people.accent.adapt(part.sounds), max_syllables)
+  }
+
+  while parts.sum(syllables) > max_syllables {
+    edit longest = parts.max_by(syllables) else panic("a name has parts")
+    longest.sounds = people.accent.clip(longest.sounds, syllables(longest) - 1)
+  }
+
+  // A consonant that ends one part and begins the next is said only once.
+  for at in 1..parts.size {
+    if parts[at].sounds.first() is some(sound)
+        and not sound.is_vowel()
+        and parts[at - 1].sounds.last() == sound {
+      parts[at - 1].sounds.pop()
+    }
+  }
+
+  for edit part in parts {
+    part.spelling = sounds.spell(part.sounds)
+    part.is_fossil = true
+  }
+
+  names.from_spoken(parts, people.language.style)
+}
+
+fn syllables(part: Part) -> Int { sounds.syllable_count(part.sounds) }
+
+// Each part needs a syllable. A long name loses its slighter words first, and then its middle.
+fn surviving(spoken: [Part]) -> List<Part> {
+  weighty = spoken.filter(part => vocabulary.role(part.meaning) is not some(:little | :position))
+  var parts = if spoken.sum(syllables) > max_syllables and not weighty.is_empty() {
+    weighty
+  } else {
+    spoken.list()
+  }
+
+  if parts.size > max_syllables {
+    parts.remove_range(max_syllables / 2, parts.size - max_syllables / 2)
+  }
+
+  parts
+}

@@ -53,3 +53,25 @@ fn surviving(spoken: [Part]) -> List<Part> {
 
   parts
 }
+
+pub fn can_translate(name: Name, people: People) -> Bool {
+  name.parts.all(part => people.understands(part))
+}
+
+// Keeps the meaning of a name, and loses its sound.
+pub fn translate(name: Name, people: People) -> Name {
+  // Settlers translate a name only if they have learned every word of it.
+  proved require every part in name.parts {
+    not part.is_fossil and people.learned.has((part.language, part.meaning))
+  }
+
+  claim result.parts.size == name.parts.size
+  claim every at, part in result.parts {
+    part.meaning == name.parts[at].meaning and part.language == people.language.name
+  }
+
+  Name {
+    parts: name.parts.map(part => people.language.word(part.meaning)),
+    style: people.language.style,
+  }
+}

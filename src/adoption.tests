@@ -12,3 +12,19 @@ expect borrowed("Upper Kettle Landing", 1) == "Ketelandin"
 expect borrowed("Big Bad Fat Old Red Hen Hill", 1) == "Bigbadhenhil"
 expect borrowed("Upper Lower Little", 1) == "Ulolitel"
 expect borrowed("Shh", 1) == "Sehe"
+
+test "a name is translated only when all of it is understood" {
+  var people = settlers(1, is_head_first: true)
+  name = names.parse("Goat Hill")
+  people.learned.add(("English", "goat"))
+  people.learned.add(("Other", "hill"))
+  expect not can_translate(name, people)
+
+  people.learned.add(("English", "hill"))
+  expect can_translate(name, people)
+  expect translate(name, people).written().lower_ascii()
+    == "{people.language.word("hill").spelling} {people.language.word("goat").spelling}"
+
+  // The words are still in there, but only as a sound.
+  expect not can_translate(borrow(name, people), people)
+}

@@ -11,6 +11,7 @@ pub data Naming { name: Name, occasion: Text }
 
 pub type Change =
   | borrowed
+  | translated
   // `rivals` has the numbers of the other places that had the same name.
   | distinguished(Distinction, rivals: List<Int>)
 
@@ -40,6 +41,13 @@ pub fn Lineage.name_before(self, step: Int) -> Name {
 pub fn Lineage.borrow(edit self, people: People) {
   name = adoption.borrow(@name(), people)
   @steps.push(Step { by: people.language.name, change: :borrowed, name })
+}
+
+pub fn Lineage.translate(edit self, people: People) {
+  proved require adoption.can_translate(@name(), people)
+
+  name = adoption.translate(@name(), people)
+  @steps.push(Step { by: people.language.name, change: :translated, name })
 }
 
 pub fn Lineage.distinguish(

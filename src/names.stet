@@ -86,6 +86,9 @@ pub fn Name.letters(self) -> Text {
   @spoken().map(part => part.spelling).join("").lower_ascii().replace("'", "")
 }
 
+// What each part means, in English order.
+pub fn Name.gloss(self) -> Text { @parts.map(part => part.meaning).join(" ") }
+
 pub fn Name.has_meaning(self, meaning: Str) -> Bool { @parts.any(part => part.meaning == meaning) }
 
 pub fn Name.qualified(self, take qualifier: Part) -> Name {

@@ -1,13 +1,16 @@
 // The settlers, who arrive in waves.
+import random
 import ./accents { Accent }
 import ./island { Region }
 import ./languages { Language }
+import ./names { Part }
 
-pub table Calling | arrival: Str {
-  traders         | "They have been putting in here for years, and pick up languages as they do debts."
-  farmers         | "They take the next field along, and learn what can be learned over a fence."
-  pilgrims        | "They keep to themselves, and are inclined to find a meaning in everything."
-  raiders         | "They ask the name of each place once, loudly, of someone who is running away."
+// `fluency` is the chance of learning each of the locals' words.
+pub table Calling | fluency: F64 | arrival: Str {
+  traders         | 0.93         | "They pick up the local speech as quickly as the local debts."
+  farmers         | 0.75         | "They learn as much as can be learned over a fence."
+  pilgrims        | 0.55         | "They keep to themselves, and find a meaning in everything."
+  raiders         | 0.25         | "They ask each name once, of someone who is running away."
 }
 
 // A people go by the name of their language.
@@ -17,4 +20,18 @@ pub data People {
   calling: Calling,
   year: Int,
   regions: List<Region>,
+  // The foreign words that they have learned, each as its language and its meaning.
+  learned: Set<(Text, Text)> = Set(),
+}
+
+// Picks up some of a language. They never learn a word that they have no word of their own for.
+pub fn People.learn(edit self, foreign: Str, edit rng: random.Rng) {
+  for meaning, _ in @language.words {
+    if rng.chance(@calling.fluency) { @learned.add((foreign, meaning)) }
+  }
+}
+
+// Nobody understands a fossil, since even those who say it don't know what it means.
+pub fn People.understands(self, part: Part) -> Bool {
+  not part.is_fossil and @learned.has((part.language, part.meaning))
 }

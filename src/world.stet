@@ -10,6 +10,7 @@ import ./namesakes
 import ./peoples { Calling, People }
 import ./places { Place }
 import ./prose { capitalize }
+import ./settling
 import ./sounds
 import ./vocabulary
 
@@ -64,7 +65,7 @@ pub fn World.settle(edit self, calling: Calling?) {
   for edit place in @places {
     if not people.regions.has(place.site.region) { continue }
     edit record = place.lineage else panic("every place is named before anyone settles")
-    record.borrow(people)
+    settling.take_over(edit record, people, edit @rng)
   }
 
   namesakes.tell_apart(edit @places, people.language)
@@ -80,13 +81,24 @@ fn World.next_people(edit self, calling: Calling?) -> People {
   var regions = Region.all.list()
   if not @settlers.is_empty() and @rng.chance(0.4) { regions.remove(@rng.below(regions.size)) }
 
-  People {
+  var people = People {
     language: languages.invent(name, accent, @meanings(), edit @rng),
     accent,
     calling: calling else Calling.all[@rng.below(Calling.all.size)],
     year: (@settlers.last()?.year else founding_year) + @rng.between(70, 190),
     regions,
   }
+
+  for local in Set.of(regions.map(region => @language_of(region))) {
+    people.learn(local, edit @rng)
+  }
+
+  people
+}
+
+// The name of the language that's spoken in a district now.
+pub fn World.language_of(self, region: Region) -> Text {
+  @settlers.last_where(people => people.regions.has(region))?.language.name else names.english_name
 }
 
 // Every language has the common words, and those that the player brought. A word with an

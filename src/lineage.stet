@@ -3,6 +3,7 @@ import ./adoption
 import ./distinctions { Distinction }
 import ./island { Site }
 import ./languages { Language }
+import ./mishearing
 import ./names { Name }
 import ./peoples { People }
 
@@ -12,6 +13,7 @@ pub data Naming { name: Name, occasion: Text }
 pub type Change =
   | borrowed
   | translated
+  | mistaken
   // `rivals` has the numbers of the other places that had the same name.
   | distinguished(Distinction, rivals: List<Int>)
 
@@ -48,6 +50,13 @@ pub fn Lineage.translate(edit self, people: People) {
 
   name = adoption.translate(@name(), people)
   @steps.push(Step { by: people.language.name, change: :translated, name })
+}
+
+// Returns false, and records nothing, if the name sounds like none of the people's words.
+pub fn Lineage.mistake(edit self, people: People) -> Bool {
+  name = mishearing.mishear(@name(), people.language) else return false
+  @steps.push(Step { by: people.language.name, change: :mistaken, name })
+  true
 }
 
 pub fn Lineage.distinguish(

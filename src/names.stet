@@ -86,8 +86,12 @@ pub fn Name.letters(self) -> Text {
   @spoken().map(part => part.spelling).join("").lower_ascii().replace("'", "")
 }
 
-// What each part means, in English order.
-pub fn Name.gloss(self) -> Text { @parts.map(part => part.meaning).join(" ") }
+// What the name means to those who use it, in English order. Its fossils mean nothing to them.
+pub fn Name.meanings(self) -> List<Text> {
+  @parts.filter(part => not part.is_fossil).map(part => part.meaning)
+}
+
+pub fn Name.gloss(self) -> Text { @meanings().join(" ") }
 
 pub fn Name.has_meaning(self, meaning: Str) -> Bool { @parts.any(part => part.meaning == meaning) }
 

@@ -92,6 +92,7 @@ pub fn wave(history: World, people: People) -> Text {
 fn in_brief(step: Step) -> Text {
   how = match step.change {
     :borrowed => "borrowed"
+    :mistaken => "mistaken for their own '{step.name.gloss()}'"
     :translated => "translated: '{step.name.gloss()}'"
     :distinguished(distinction, _) => "'{distinction.word()}' added, to tell it apart"
   }

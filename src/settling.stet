@@ -14,4 +14,5 @@ pub fn take_over(edit record: Lineage, people: People, edit rng: random.Rng) {
   }
 
   record.borrow(people)
+  if rng.chance(people.calling.fancy) { _ = record.mistake(people) }
 }

@@ -51,6 +51,25 @@ pub fn difference(a: Sound, b: Sound) -> Int {
   1 + min(apart, 3) + manner + voice
 }
 
+// What it costs to add or drop a sound, on the scale of `difference`.
+const gap = 3
+
+// An edit distance, in which similar sounds are cheap to swap.
+pub fn distance(a: [Sound], b: [Sound]) -> Int {
+  var row = List.filled_by(b.size + 1, at => at * gap)
+  for from in a {
+    var diagonal = row[0]
+    row[0] += gap
+    for at, to in b {
+      swapped = diagonal + difference(from, to)
+      diagonal = row[at + 1]
+      row[at + 1] = min(swapped, min(row[at], row[at + 1]) + gap)
+    }
+  }
+
+  row[b.size]
+}
+
 // Reads a spelling in which each sound is written by its name, skipping anything else.
 pub fn read_plainly(spelling: Str) -> List<Sound> {
   var sounds = List<Sound>(), rest = spelling

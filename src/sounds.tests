@@ -13,3 +13,7 @@ test "the difference between sounds is the same both ways" (a: Sound, b: Sound) 
   expect difference(a, b) == difference(b, a)
   expect (difference(a, b) == 0) == (a == b)
 }
+
+expect distance(read_plainly("gothil"), read_plainly("gothil")) == 0
+expect distance(read_plainly("pata"), read_plainly("bat")) == difference(:p, :b) + gap
+expect distance([], read_plainly("bat")) == 3 * gap

@@ -9,11 +9,12 @@ const max_syllables = 4
 
 // Keeps the sound of a name as well as the people can say it, and loses its meaning.
 pub fn borrow(name: Name, people: People) -> Name {
-  var parts = surviving(name.spoken())
+  var parts = name.spoken()
   for edit part in parts {
     part.sounds = people.accent.clip(people.accent.adapt(part.sounds), max_syllables)
   }
 
+  drop_spare_parts(edit parts)
   while parts.sum(syllables) > max_syllables {
     edit longest = parts.max_by(syllables) else panic("a name has parts")
     longest.sounds = people.accent.clip(longest.sounds, syllables(longest) - 1)
@@ -39,19 +40,15 @@ pub fn borrow(name: Name, people: People) -> Name {
 fn syllables(part: Part) -> Int { sounds.syllable_count(part.sounds) }
 
 // Each part needs a syllable. A long name loses its slighter words first, and then its middle.
-fn surviving(spoken: [Part]) -> List<Part> {
-  weighty = spoken.filter(part => vocabulary.role(part.meaning) is not some(:little | :position))
-  var parts = if spoken.sum(syllables) > max_syllables and not weighty.is_empty() {
-    weighty
-  } else {
-    spoken.list()
-  }
-
+fn drop_spare_parts(edit parts: List<Part>) {
+  if parts.sum(syllables) > max_syllables and parts.any(is_weighty) { parts.retain(is_weighty) }
   if parts.size > max_syllables {
     parts.remove_range(max_syllables / 2, parts.size - max_syllables / 2)
   }
+}
 
-  parts
+fn is_weighty(part: Part) -> Bool {
+  vocabulary.role(part.meaning) is not some(:little | :position)
 }
 
 pub fn can_translate(name: Name, people: People) -> Bool {

@@ -1,7 +1,7 @@
 // The record of one place's name: an original naming, and every step from there to the present.
 import ./adoption
 import ./distinctions { Distinction }
-import ./island { Site }
+import ./island { Kind, Site }
 import ./languages { Language }
 import ./mishearing
 import ./names { Name }
@@ -14,6 +14,10 @@ pub type Change =
   | borrowed
   | translated
   | mistaken
+  // Their own word for this kind of place was added.
+  | extended(Kind)
+  // All was dropped but the word for this kind of place.
+  | shortened(Kind)
   // `rivals` has the numbers of the other places that had the same name.
   | distinguished(Distinction, rivals: List<Int>)
 
@@ -57,6 +61,21 @@ pub fn Lineage.mistake(edit self, people: People) -> Bool {
   name = mishearing.mishear(@name(), people.language) else return false
   @steps.push(Step { by: people.language.name, change: :mistaken, name })
   true
+}
+
+pub fn Lineage.extend(edit self, people: People, kind: Kind) {
+  var name = @name()
+  name.parts.push(people.language.word(kind.name))
+  @steps.push(Step { by: people.language.name, change: :extended(kind), name })
+}
+
+// Records nothing unless the name has a word for the kind, and something else to drop.
+pub fn Lineage.shorten(edit self, people: People, kind: Kind) {
+  long = @name()
+  word = long.parts.last_where(part => part.meaning == kind.name) else return
+  if long.parts.size == 1 { return }
+  name = Name { parts: [word], style: long.style }
+  @steps.push(Step { by: people.language.name, change: :shortened(kind), name })
 }
 
 pub fn Lineage.distinguish(

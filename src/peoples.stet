@@ -8,10 +8,10 @@ import ./names { Part }
 // `fluency` is the chance of learning each of the locals' words. `fancy` is the chance of taking
 // a borrowed name for words of their own, when it sounds like some.
 pub table Calling | fluency: F64 | fancy: F64 | arrival: Str {
-  traders         | 0.93         | 0.3        | "They pick up the local speech as quickly as the local debts."
-  farmers         | 0.75         | 0.45       | "They learn as much as can be learned over a fence."
-  pilgrims        | 0.55         | 0.9        | "They keep to themselves, and find a meaning in everything."
-  raiders         | 0.25         | 0.35       | "They ask each name once, of someone who is running away."
+  traders         | 0.93         | 0.15       | "They pick up the local speech as quickly as the local debts."
+  farmers         | 0.75         | 0.3        | "They learn as much as can be learned over a fence."
+  pilgrims        | 0.55         | 0.6        | "They keep to themselves, and find a meaning in everything."
+  raiders         | 0.25         | 0.2        | "They ask each name once, of someone who is running away."
 }
 
 // A people go by the name of their language.

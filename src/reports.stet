@@ -1,7 +1,6 @@
 // Describes the island as it stands.
 import ./island { Region }
-import ./lineage { Step }
-import ./peoples { People }
+import ./lineage { Lineage }
 import ./places { Place }
 import ./prose { capitalize, wrap }
 import ./world { World }
@@ -63,8 +62,9 @@ pub fn new_distinctions(before: [Place], after: [Place]) -> List<Text> {
   paragraphs
 }
 
-// Tells how a people arrived, and what they made of each name.
-pub fn wave(history: World, people: People) -> Text {
+// Tells how the latest people arrived, and what they made of each name.
+pub fn latest_wave(history: World) -> Text {
+  people = history.settlers.last() else panic("a wave has come")
   where_to = if people.regions.size == Region.all.size {
     "the whole island"
   } else {
@@ -81,7 +81,7 @@ pub fn wave(history: World, people: People) -> Text {
     for place in history.places.filter(place => place.site.region == region) {
       record = place.lineage else continue
       first = record.steps.find_where(step => step.by == people.language.name) else continue
-      changes = record.steps[first..].filter(step => step.by == people.language.name).map(in_brief)
+      changes = List.filled_by(record.steps.size - first, at => in_brief(record, first + at))
       lines.push(numbered(place, "{record.name_before(first).written()} > {changes.join(" > ")}"))
     }
   }
@@ -89,11 +89,15 @@ pub fn wave(history: World, people: People) -> Text {
   lines.join("\n")
 }
 
-fn in_brief(step: Step) -> Text {
+fn in_brief(record: Lineage, at: Int) -> Text {
+  step = record.steps[at]
   how = match step.change {
     :borrowed => "borrowed"
     :mistaken => "mistaken for their own '{step.name.gloss()}'"
     :translated => "translated: '{step.name.gloss()}'"
+    :extended(kind) if record.name_before(at).has_meaning(kind.name) => "'{kind.name}' added again"
+    :extended(kind) => "'{kind.name}' added"
+    :shortened(_) => "cut short"
     :distinguished(distinction, _) => "'{distinction.word()}' added, to tell it apart"
   }
 

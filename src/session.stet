@@ -139,5 +139,5 @@ fn Session.settle(edit self, operand: Str) -> Text {
   }
 
   @history.settle(calling)
-  reports.wave(@history, @history.settlers[@history.settlers.size - 1])
+  reports.latest_wave(@history)
 }

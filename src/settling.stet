@@ -1,18 +1,44 @@
 // Decides what a people do with each name. The lineage's own methods hold them to the rules.
 import random
 import ./adoption
+import ./island { Kind }
 import ./lineage { Lineage }
 import ./peoples { People }
+import ./places { Place }
 
 // Even those who understand a name sometimes just like the sound of it.
 const translating_chance = 0.9
+const extending_chance = 0.5
 
-pub fn take_over(edit record: Lineage, people: People, edit rng: random.Rng) {
-  if adoption.can_translate(record.name(), people) and rng.chance(translating_chance) {
+// The chance that a district's settlers call each hill, say, just "the Hill".
+const shortening_chance = 0.2
+
+// Every place has to have a name. Some may be left as namesakes.
+pub fn take_over(edit places: [Place], people: People, edit rng: random.Rng) {
+  for region in people.regions {
+    kinds = places.filter(place => place.site.region == region).map(place => place.site.kind)
+    shortened_kind = if rng.chance(shortening_chance) { rng.choice(kinds) } else { none }
+    for edit place in places {
+      if place.site.region != region { continue }
+      kind = place.site.kind
+      edit record = place.lineage else panic("every place is named before anyone settles")
+      if shortened_kind == kind { record.shorten(people, kind) }
+      adopt(edit record, kind, people, edit rng)
+    }
+  }
+}
+
+fn adopt(edit record: Lineage, kind: Kind, people: People, edit rng: random.Rng) {
+  found = record.name()
+  if adoption.can_translate(found, people) and rng.chance(translating_chance) {
     record.translate(people)
     return
   }
 
   record.borrow(people)
-  if rng.chance(people.calling.fancy) { _ = record.mistake(people) }
+  if rng.chance(people.calling.fancy) and record.mistake(people) { return }
+
+  // Those who can tell that the name says "hill" see no need to say it again.
+  knows_kind = found.parts.any(part => part.meaning == kind.name and people.understands(part))
+  if not knows_kind and rng.chance(extending_chance) { record.extend(people, kind) }
 }

@@ -62,12 +62,7 @@ pub fn World.settle(edit self, calling: Calling?) {
   require @unnamed_count() == 0
 
   people = @next_people(calling)
-  for edit place in @places {
-    if not people.regions.has(place.site.region) { continue }
-    edit record = place.lineage else panic("every place is named before anyone settles")
-    settling.take_over(edit record, people, edit @rng)
-  }
-
+  settling.take_over(edit @places, people, edit @rng)
   namesakes.tell_apart(edit @places, people.language)
   @settlers.push(people)
 }

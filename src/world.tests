@@ -22,4 +22,40 @@ test "traders translate most names, even in the player's own words, and raiders 
   expect translations("Zeppelin Hill", :raiders) < 30
 }
 
-expect translations("Mabel's Hill", :traders) == 0
+expect translations("Mabel's Folly", :traders) == 0
+
+test "settlers add their word for hill to names that already mean hill" {
+  var doubled = 0
+  for seed in 0..5 {
+    history = settled(seed, "Goat Hill", :raiders)
+    language = history.settlers[0].language
+    for place in history.places.filter(place => place.site.kind == :hill) {
+      name = place.name() else panic("it was named")
+      hills = name.parts.filter(part => part.meaning == "hill")
+      if hills.map(part => part.language) == ["English", language.name] {
+        expect name.written().lower_ascii().contains(language.word("hill").spelling)
+        doubled += 1
+      }
+    }
+  }
+
+  expect doubled >= 3
+}
+
+test "settlers make namesakes of their own, and tell them apart in their own words" {
+  var distinguished = 0
+  for seed in 0..10 {
+    var history = World(seed)
+    history.survey()
+    history.settle(none)
+    for place in history.places {
+      record = place.lineage else panic("it was named")
+      last = record.steps[record.steps.size - 1]
+      :distinguished(distinction, _) = last.change else continue
+      expect last.name.parts[0] == history.settlers[0].language.word(distinction.word())
+      distinguished += 1
+    }
+  }
+
+  expect distinguished >= 4
+}

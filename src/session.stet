@@ -1,7 +1,9 @@
 // Turns each line that the player types into a reply. It uses no ports.
 import ./chart
+import ./gazetteer
 import ./names
 import ./peoples { Calling }
+import ./places { Place }
 import ./prose { wrap }
 import ./reports
 import ./world { World }
@@ -10,6 +12,7 @@ table Command | operand: Str | purpose: Str {
   name        | "WORDS"      | "name this place anything you like, or pick a, b or c"
   survey      | ""           | "let the crew name all the places that are left"
   settle      | "[CALLING]"  | "bring the next wave of settlers"
+  gazetteer   | "[PLACE]"    | "read the true descent of a name, or of them all"
   walk        | "[PLACE]"    | "go to a place, or to the next one"
   look        | ""           | "see where you're standing"
   map         | ""           | "draw the island, and list its names"
@@ -58,6 +61,7 @@ fn Session.obey(edit self, verb: Str, operand: Str) -> Text {
     :name => @name_here(operand)
     :survey => @survey()
     :settle => @settle(operand)
+    :gazetteer => @chosen(operand).map(place => gazetteer.entry(@history, place)).join("\n\n")
     :walk => @walk(operand)
     :look => @look()
     :map => "{chart.draw(@history.land)}\n\n{reports.roll(@history)}"
@@ -73,17 +77,33 @@ fn help() -> Text {
   rows = Command.all.map(
     command => wrap(command.purpose, "  {command.name} {command.operand}".pad_end(22))
   )
-  "{rows.join("\n")}\n\nA PLACE is its number on the map.\n{wrap(calling_hint())}"
+  "{rows.join("\n")}\n\nA PLACE is its number on the map, or its present name.\n{wrap(calling_hint())}"
 }
 
-// Returns the index of the place that the player means.
-fn Session.find_place(self, operand: Str) -> Int {
-  if operand.to_int() is some(number) and 1 <= number <= @history.places.size { return number - 1 }
-  fail refusal("There's no such place. They are numbered from 1 to {@history.places.size}.")
+// Returns the places that the player means, which is all of them if the operand is empty. A name
+// can mean more than one, in different districts.
+fn Session.chosen(self, operand: Str) -> List<Place> {
+  found = @history.places.filter(place => operand.is_empty() or is_meant(place, operand))
+  if found.is_empty() {
+    fail refusal("There's no such place. Type map to see their numbers and names.")
+  }
+
+  found
+}
+
+fn is_meant(place: Place, operand: Str) -> Bool {
+  if operand.to_int() is some(number) { return place.site.number == number }
+  name = names.parse(operand) catch _ { return false }
+  place.is_called(name)
 }
 
 fn Session.walk(edit self, operand: Str) -> Text {
-  @here = if operand.is_empty() { (@here + 1) % @history.places.size } else { @find_place(operand) }
+  @here = if operand.is_empty() {
+    (@here + 1) % @history.places.size
+  } else {
+    @chosen(operand)[0].site.number - 1
+  }
+
   @look()
 }
 

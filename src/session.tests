@@ -47,3 +47,14 @@ test "settlers wait for the map to be finished, and come as they're asked to" {
   expect game.history.settlers.is_empty()
   expect game.answer("settle Raiders").contains("come as raiders, and settle the whole island.")
 }
+
+test "a place can be looked up by its number or by its present name" {
+  var game = Session.new(7)
+  for line in ["survey", "settle", "settle"] { _ = game.answer(line) }
+  everything = game.answer("gazetteer")
+  for place in game.history.places.list() {
+    entry = game.answer("gazetteer {place.site.number}")
+    expect entry.contains(place.title()) and everything.contains(entry)
+    expect game.answer("gazetteer {place.title().upper_ascii()}").contains(entry)
+  }
+}

@@ -4,12 +4,11 @@ import ./names { Name, Part }
 import ./peoples { People }
 import ./places { Place }
 import ./prose { listed, wrap }
-import ./reports { indented, numbered }
+import ./reports { indented }
 import ./world { World }
 
 pub fn entry(history: World, place: Place) -> Text {
-  heading =
-    numbered(place, "{place.title()}, a {place.site.kind.name} in {place.site.region.title}")
+  heading = reports.heading(place)
   record = place.lineage else return heading
 
   origin = record.origin

@@ -8,9 +8,13 @@ import ./world { World }
 pub const idea_letters: List<Text> = ["a", "b", "c"]
 
 // A paragraph about a place, with its number in the margin.
-pub fn numbered(place: Place, text: Str) -> Text { wrap(text, "{place.site.number}.".pad_end(4)) }
+fn numbered(place: Place, text: Str) -> Text { wrap(text, "{place.site.number}.".pad_end(4)) }
 
 pub fn indented(text: Str) -> Text { wrap(text, "    ") }
+
+pub fn heading(place: Place) -> Text {
+  numbered(place, "{place.title()}, a {place.site.kind.name} in {place.site.region.title}")
+}
 
 pub fn scene(place: Place) -> Text {
   site = place.site

@@ -1,6 +1,7 @@
 // Turns each line that the player types into a reply. It uses no ports.
 import ./chart
 import ./gazetteer
+import ./guide
 import ./names
 import ./peoples { Calling }
 import ./places { Place }
@@ -12,6 +13,7 @@ table Command | operand: Str | purpose: Str {
   name        | "WORDS"      | "name this place anything you like, or pick a, b or c"
   survey      | ""           | "let the crew name all the places that are left"
   settle      | "[CALLING]"  | "bring the next wave of settlers"
+  guide       | "[PLACE]"    | "hear the local legend for a name, or take the whole tour"
   gazetteer   | "[PLACE]"    | "read the true descent of a name, or of them all"
   walk        | "[PLACE]"    | "go to a place, or to the next one"
   look        | ""           | "see where you're standing"
@@ -61,6 +63,7 @@ fn Session.obey(edit self, verb: Str, operand: Str) -> Text {
     :name => @name_here(operand)
     :survey => @survey()
     :settle => @settle(operand)
+    :guide => @tour(operand)
     :gazetteer => @chosen(operand).map(place => gazetteer.entry(@history, place)).join("\n\n")
     :walk => @walk(operand)
     :look => @look()
@@ -158,6 +161,16 @@ fn Session.settle(edit self, operand: Str) -> Text {
     )
   }
 
+  // allow(slow-guard): it only counts the 15 places.
   @history.settle(calling)
-  reports.latest_wave(@history)
+  "{reports.latest_wave(@history)}\n\nType settle for another wave, or guide to visit centuries later."
+}
+
+fn Session.tour(self, operand: Str) -> Text {
+  if @history.settlers.is_empty() {
+    fail refusal("There are no legends yet, since everyone remembers. Type settle first.")
+  }
+
+  legends = @chosen(operand).map(place => guide.entry(@history, place)).join("\n\n")
+  "{guide.greeting(@history)}\n\n{legends}\n\nFor the truth, type gazetteer."
 }

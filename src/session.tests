@@ -58,3 +58,12 @@ test "a place can be looked up by its number or by its present name" {
     expect game.answer("gazetteer {place.title().upper_ascii()}").contains(entry)
   }
 }
+
+test "there's no guide until settlers have come" {
+  var game = Session.new(7)
+  _ = game.answer("survey")
+  expect game.answer("guide").starts_with("There are no legends yet")
+  _ = game.answer("settle")
+  tour = game.answer("guide")
+  expect game.history.places.all(place => tour.contains(place.title()))
+}

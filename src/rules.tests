@@ -1,0 +1,165 @@
+// Plays whole games, and checks the rules in NOTES.md against the record. The checks are written
+// from the rules' words, and don't use the code that enforces them.
+import ./island { Site }
+import ./lineage { Step }
+import ./names { Name }
+import ./peoples { Calling, People }
+import ./places { Place }
+import ./session { Session }
+import ./world { World }
+
+// There are few of these, so that they often collide, with each other and with the words added.
+table Typed  | text: Str {
+  hill       | "Hill"
+  goat_hill  | "Goat Hill"
+  goathill   | "Goathill"
+  upper_hill | "Upper Hill"
+  north_hill | "North Hill"
+  red_hill   | "Red Hill"
+  possessive | "Mabel's Creek"
+  wordy      | "The Landing of the Last Zeppelin"
+}
+
+type Number = Int where 1 <= it <= 15
+type Waves = List<Calling> where it.size <= 4
+
+fn sound_of(name: Name) -> Text {
+  name.written().lower_ascii().replace(" ", "").replace("-", "").replace("'", "")
+}
+
+fn is_true_of(word: Str, site: Site, rival: Site) -> Bool {
+  match word {
+    "upper" => site.feet_high > rival.feet_high
+    "lower" => site.feet_high < rival.feet_high
+    "great" => site.paces_across > rival.paces_across
+    "little" => site.paces_across < rival.paces_across
+    "north" => site.row < rival.row
+    "south" => site.row > rival.row
+    "east" => site.number > rival.number
+    "west" => site.number < rival.number
+    else => site.ground.description.contains(word) and not rival.ground.description.contains(word)
+  }
+}
+
+fn check_step(history: World, place: Place, before: Name, step: Step) {
+  people = history.settlers.first_where(people => people.language.name == step.by)
+  meanings_before = before.parts.map(part => part.meaning)
+  meanings = step.name.parts.map(part => part.meaning)
+  match step.change {
+    :translated => {
+      settlers = people else panic("only settlers translate")
+      expect meanings == meanings_before
+      for part in before.parts {
+        expect not part.is_fossil and settlers.learned.has((part.language, part.meaning))
+      }
+    }
+    :borrowed =>
+      expect step.name.parts.all(part => part.is_fossil and meanings_before.has(part.meaning))
+    :mistaken => expect meanings != meanings_before
+    :extended(_) => expect meanings == meanings_before + [place.site.kind.name]
+    :shortened(_) => expect meanings == [place.site.kind.name] and meanings_before.has(meanings[0])
+    :distinguished(_, rivals) => {
+      expect step.name.parts[1..] == before.parts and not rivals.is_empty()
+      for number in rivals {
+        rival = history.places[number - 1]
+        expect rival.site.region == place.site.region
+        expect is_true_of(meanings[0], place.site, rival.site)
+        expect gained_a_word(rival, before, step.by)
+      }
+    }
+  }
+}
+
+fn gained_a_word(place: Place, shared: Name, by: Str) -> Bool {
+  record = place.lineage else return false
+  for at, step in record.steps {
+    had_name = sound_of(record.name_before(at)) == sound_of(shared)
+    if step.change is :distinguished(..) and step.by == by and had_name { return true }
+  }
+
+  false
+}
+
+fn check_rules(history: World, earlier: [Place]) {
+  var taken = Set<(Int, Text)>()
+  for at, place in history.places {
+    if earlier[at].lineage is some(was) {
+      expect place.lineage is some(now)
+        and now.origin == was.origin
+        and now.steps.starts_with(was.steps)
+    }
+
+    record = place.lineage else continue
+    var name = record.origin.name
+    for step in record.steps {
+      check_step(history, place, name, step)
+      name = step.name
+    }
+
+    expect place.title() == name.written()
+    expect not taken.has((at / 5, sound_of(name)))
+    taken.add((at / 5, sound_of(name)))
+  }
+}
+
+fn play(seed: Int, namings: [(Int, Typed)], waves: [Calling]) {
+  var history = World(seed)
+  for (number, typed) in namings {
+    if history.places[number - 1].lineage is not none { continue }
+    earlier = history.places
+    history.name_place(number - 1, names.parse(typed.text))
+    check_rules(history, earlier)
+  }
+
+  history.survey()
+  for calling in waves {
+    earlier = history.places
+    history.settle(calling)
+    check_rules(history, earlier)
+  }
+}
+
+test "the rules hold after every naming and every wave" (
+  seed: Int,
+  namings: List<(Number, Typed)>,
+  waves: Waves,
+) {
+  play(seed, namings.map(((number, typed)) => (Int(number), typed)), waves)
+}
+
+test "the rules hold when every place is given the same name" {
+  typed = each(Typed.all)
+  play(each(0..3), List.filled_by(15, at => (at + 1, typed)), Calling.all)
+}
+
+test "the rules hold after many waves" { play(1, [], Calling.all.repeat(8)) }
+
+table Glance | line: Str {
+  map        | "map"
+  walk       | "walk"
+  look       | "look"
+  guide      | "guide"
+  gazetteer  | "gazetteer 3"
+  refused    | "settle tourists"
+}
+
+test "a history depends on the seed and what's done, and not on what's looked at" (
+  seed: Int,
+  glances: [Glance; 3],
+) {
+  var plain = Session(seed), curious = Session(seed)
+  for at, line in ["survey", "settle", "settle"] {
+    _ = curious.answer(glances[at].line)
+    expect curious.answer(line) == plain.answer(line)
+  }
+
+  expect curious.answer("guide") == plain.answer("guide")
+}
+
+test "whatever is typed, the game goes on" (name: Text, operand: Text) {
+  var game = Session(7)
+  for line in [name, "name {name}", "survey", "settle", "guide {operand}", "guide", "gazetteer"] {
+    reply = game.answer(line)
+    expect not reply.is_empty() and not reply.replace("\n", "").has_controls()
+  }
+}

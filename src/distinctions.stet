@@ -49,6 +49,11 @@ fn Comparison.holds(self, site: Site, rival: Site) -> Bool {
   }
 }
 
+// A visitor who's sent to the Upper one can't go wrong: the word never fits a rival as well.
+pub proof fn never_fits_both(comparison: Comparison, a: Site, b: Site) {
+  claim not (comparison.holds(a, b) and comparison.holds(b, a))
+}
+
 // What people notice first about places of this kind. Opposites are side by side, so that a pair of
 // namesakes usually gets a pair of words.
 pub fn noticed_about(kind: Kind) -> List<Comparison> {

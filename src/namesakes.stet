@@ -2,7 +2,7 @@
 import ./distinctions
 import ./languages { Language }
 import ./names { Part }
-import ./places { Place }
+import ./places { Place, all_continue }
 
 pub fn are_namesakes(a: Place, b: Place) -> Bool {
   a.site.region == b.site.region and a.name() is some(name) and b.is_called(name)
@@ -18,8 +18,13 @@ pub spec fn are_all_apart(places: [Place]) -> Bool {
 // neighbour already had, and since no two neighbours share a ground, that can't go on.
 pub fn tell_apart(edit places: [Place], language: Language) {
   claim are_all_apart(places)
+  claim all_continue(places, old places)
 
-  while find_namesake(places) is some(at) { split_group(edit places, at, language) }
+  while find_namesake(places) is some(at) {
+    invariant all_continue(places, old places)
+
+    split_group(edit places, at, language)
+  }
 }
 
 fn find_namesake(places: [Place]) -> Int? {
@@ -36,10 +41,14 @@ fn find_namesake(places: [Place]) -> Int? {
 
 // Adds a word to the name of `places[first]`, and to that of each of its namesakes.
 fn split_group(edit places: [Place], first: Int, language: Language) {
+  claim all_continue(places, old places)
+
   group =
     List.filled_by(places.size, at => at).filter(at => are_namesakes(places[first], places[at]))
   noticed = distinctions.noticed_about(places[first].site.kind)
   for at in group {
+    invariant all_continue(places, old places)
+
     site = places[at].site
     rivals = group.filter(other => other != at).map(other => places[other].site)
     usable =

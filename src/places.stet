@@ -21,3 +21,15 @@ pub fn Place.ideas(self) -> List<Name> {
     names.parse("{idea} {@site.kind.name}") catch _ { panic("the ideas are plain English") }
   })
 }
+
+// The place is where it was, and its record has only been added to.
+pub spec fn Place.continues(self, earlier: Place) -> Bool {
+  @site == earlier.site and match earlier.lineage {
+    some(was) => @lineage is some(now) and now.continues(was)
+    none => true
+  }
+}
+
+pub spec fn all_continue(places: [Place], earlier: [Place]) -> Bool {
+  places.size == earlier.size and every at in 0..places.size { places[at].continues(earlier[at]) }
+}

@@ -4,7 +4,7 @@ import ./adoption
 import ./island { Kind }
 import ./lineage { Lineage }
 import ./peoples { People }
-import ./places { Place }
+import ./places { Place, all_continue }
 
 // Even those who understand a name sometimes just like the sound of it.
 const translating_chance = 0.9
@@ -15,10 +15,16 @@ const shortening_chance = 0.2
 
 // Every place has to have a name. Some may be left as namesakes.
 pub fn take_over(edit places: [Place], people: People, edit rng: random.Rng) {
+  claim all_continue(places, old places)
+
   for region in people.regions {
+    invariant all_continue(places, old places)
+
     kinds = places.filter(place => place.site.region == region).map(place => place.site.kind)
     shortened_kind = if rng.chance(shortening_chance) { rng.choice(kinds) } else { none }
     for edit place in places {
+      invariant all_continue(places, old places)
+
       if place.site.region != region { continue }
       kind = place.site.kind
       edit record = place.lineage else panic("every place is named before anyone settles")
@@ -29,6 +35,8 @@ pub fn take_over(edit places: [Place], people: People, edit rng: random.Rng) {
 }
 
 fn adopt(edit record: Lineage, kind: Kind, people: People, edit rng: random.Rng) {
+  claim record.continues(old record)
+
   found = record.name()
   if adoption.can_translate(found, people) and rng.chance(translating_chance) {
     record.translate(people)

@@ -8,7 +8,7 @@ import ./lineage { Lineage, Naming }
 import ./names { Name }
 import ./namesakes
 import ./peoples { Calling, People }
-import ./places { Place }
+import ./places { Place, all_continue }
 import ./prose { capitalize }
 import ./settling
 import ./sounds
@@ -27,6 +27,10 @@ pub type World {
   accents: List<Accent>,
   rng: random.Rng,
 }
+  // No two places in a district have the same name.
+  claim namesakes.are_all_apart(@places)
+  // No place loses its original naming, or any step since.
+  claim every method { all_continue(@places, old @places) }
 
 pub fn World.new(seed: Int) -> World {
   var rng = random.new(seed)

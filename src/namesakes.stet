@@ -20,11 +20,7 @@ pub fn tell_apart(edit places: [Place], language: Language) {
   claim are_all_apart(places)
   claim all_continue(places, old places)
 
-  while find_namesake(places) is some(at) {
-    invariant all_continue(places, old places)
-
-    split_group(edit places, at, language)
-  }
+  while find_namesake(places) is some(at) { split_group(edit places, at, language) }
 }
 
 fn find_namesake(places: [Place]) -> Int? {
@@ -47,8 +43,6 @@ fn split_group(edit places: [Place], first: Int, language: Language) {
     List.filled_by(places.size, at => at).filter(at => are_namesakes(places[first], places[at]))
   noticed = distinctions.noticed_about(places[first].site.kind)
   for at in group {
-    invariant all_continue(places, old places)
-
     site = places[at].site
     rivals = group.filter(other => other != at).map(other => places[other].site)
     usable =

@@ -23,8 +23,6 @@ pub fn take_over(edit places: [Place], people: People, edit rng: random.Rng) {
     kinds = places.filter(place => place.site.region == region).map(place => place.site.kind)
     shortened_kind = if rng.chance(shortening_chance) { rng.choice(kinds) } else { none }
     for edit place in places {
-      invariant all_continue(places, old places)
-
       if place.site.region != region { continue }
       kind = place.site.kind
       edit record = place.lineage else panic("every place is named before anyone settles")

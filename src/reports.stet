@@ -32,7 +32,8 @@ pub fn roll(history: World) -> Text {
   var lines = List<Text>()
   for region in Region.all {
     lines.push(capitalize(region.title))
-    for place in history.places.filter(place => place.site.region == region) {
+    for place in history.places {
+      if place.site.region != region { continue }
       lines.push(
         wrap(
           place.title(),
@@ -82,9 +83,10 @@ pub fn latest_wave(history: World) -> Text {
   ]
   for region in people.regions {
     lines.push("\n{capitalize(region.title)}")
-    for place in history.places.filter(place => place.site.region == region) {
+    for place in history.places {
+      if place.site.region != region { continue }
       record = place.lineage else continue
-      first = record.steps.find_where(step => step.by == people.language.name) else continue
+      first = (record.steps.find_last_where(step => step.by != people.language.name) else -1) + 1
       changes = List.filled_by(record.steps.size - first, at => in_brief(record, first + at))
       lines.push(numbered(place, "{record.name_before(first).written()} > {changes.join(" > ")}"))
     }

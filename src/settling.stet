@@ -20,7 +20,8 @@ pub fn take_over(edit places: [Place], people: People, edit rng: random.Rng) {
   for region in people.regions {
     invariant all_continue(places, old places)
 
-    kinds = places.filter(place => place.site.region == region).map(place => place.site.kind)
+    kinds =
+      places.map(place => place.site).filter(site => site.region == region).map(site => site.kind)
     shortened_kind = if rng.chance(shortening_chance) { rng.choice(kinds) } else { none }
     for edit place in places {
       if place.site.region != region { continue }

@@ -2,5 +2,26 @@
 # Plays the built program, $PROGRAM, from a pipe. It runs in an empty folder.
 set -eu
 
-echo map | "$PROGRAM" --seed 7 > out
-grep -q 'the West End' out
+expect_text() {
+  grep -qF -- "$1" out || { echo "expected '$1', but got: $(head -c 2000 out)"; exit 1; }
+}
+
+# A whole game fits an 80-column terminal, and goes the same way twice.
+printf 'name Haven\nname haven\nsurvey\nsettle\nsettle\nsettle\nmap\nguide\ngazetteer\nhelp\n' > game
+"$PROGRAM" --seed 7 < game > out
+expect_text 'becomes North Haven'
+expect_text 'raises an'
+expect_text "Haven. From the dredgers' log"
+awk 'length > 80 { print "too wide: " $0; exit 1 }' out
+"$PROGRAM" --seed 7 < game | cmp - out
+
+# Bytes that aren't text are refused, and the game goes on.
+printf 'name \377\nname a\n' | "$PROGRAM" --seed 7 > out
+expect_text 'Spell it out'
+expect_text 'You write it on the map: Letter Landing.'
+
+# Nothing limits the length of a name or the number of waves.
+{ printf 'name '; yes goat | head -n 50000 | tr '\n' ' '; printf '\nsurvey\n'; } > game
+{ yes settle | head -n 300; printf 'guide\ngazetteer\nquit\n'; } >> game
+"$PROGRAM" --seed 1 < game > out
+expect_text 'The tide comes in.'

@@ -40,9 +40,15 @@ pub fn coin_unused(
   var tries = 0
   loop {
     word = accent.coin(syllables + tries / 4, edit rng)
-    if word.size > 1 and not used.has(sounds.spell(word)) { return word }
+    spelling = sounds.spell(word)
+    if word.size > 1 and not used.has(spelling) and not is_offensive(spelling) { return word }
     tries += 1
   }
+}
+
+// Random syllables now and then spell an English slur or obscenity.
+fn is_offensive(spelling: Str) -> Bool {
+  ["fag", "fuk", "kike", "kunt", "nig", "rape", "shit"].any(word => spelling.contains(word))
 }
 
 // The language has to have a word for the meaning.
@@ -59,4 +65,5 @@ test "no two meanings share a word, even when there are thousands" {
   meanings = List.filled_by(3000, at => "meaning {at}")
   language = invent("Test", each(accents.all), meanings, edit rng)
   expect Set.of(meanings.map(meaning => language.word(meaning).spelling)).size == meanings.size
+  expect not meanings.any(meaning => is_offensive(language.word(meaning).spelling))
 }

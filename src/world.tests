@@ -43,8 +43,9 @@ test "settlers add their word for hill to names that already mean hill" {
 }
 
 test "settlers make namesakes of their own, and tell them apart in their own words" {
+  // It happens in about one wave in eight, so this takes many islands.
   var distinguished = 0
-  for seed in 0..10 {
+  for seed in 0..100 {
     var history = World(seed)
     history.survey()
     history.settle(none)
@@ -57,5 +58,5 @@ test "settlers make namesakes of their own, and tell them apart in their own wor
     }
   }
 
-  expect distinguished >= 4
+  expect distinguished >= 10
 }

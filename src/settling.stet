@@ -37,8 +37,8 @@ fn adopt(edit record: Lineage, kind: Kind, people: People, edit rng: random.Rng)
   claim record.continues(old record)
 
   found = record.name()
-  if adoption.can_translate(found, people) and rng.chance(translating_chance) {
-    record.translate(people)
+  if adoption.can_translate(found, people) {
+    if rng.chance(translating_chance) { record.translate(people) } else { record.borrow(people) }
     return
   }
 

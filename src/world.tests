@@ -60,3 +60,15 @@ test "settlers make namesakes of their own, and tell them apart in their own wor
 
   expect distinguished >= 10
 }
+
+test "settlers never mistake a name that they understand" {
+  for seed in 0..20 {
+    history = settled(seed, "Goat", :pilgrims)
+    for place in history.places {
+      record = place.lineage else panic("it was named")
+      at = record.steps.find_where(step => step.change is :mistaken) else continue
+      found = record.name_before(at - 1)  // They borrow it first.
+      expect not found.parts.all(part => history.settlers[0].understands(part))
+    }
+  }
+}

@@ -18,3 +18,22 @@
 4. A distinguishing word is true of the place that gains it.
 5. The guide explains the name as the locals hear it, and the gazetteer tells what really happened.
 6. The same seed and the same commands give the same history, and looking never changes it.
+
+## Other rules
+- A place is named once, exactly as typed, with no "Hill" added. A name is in the letters a to z.
+  Accents and punctuation are dropped, apostrophes are kept, and anything else is refused.
+- `name a`, `name b` and `name c` always pick a suggestion, so no place can be called just "A".
+- Namesakes are told apart as soon as they arise. A third place may later take the bare name.
+- A place that's neither the highest, the largest nor the farthest in any useful way among its
+  namesakes is told apart by its ground, as in "Red Hill".
+- Settlers can learn any word that the player used, except one with an apostrophe, such as
+  "Mabel's", which is taken for somebody's name.
+- Settlers who understand a name translate it or, now and then, borrow it. They never mistake it.
+- Nobody understands a borrowed part again, so a name that has one can't be translated.
+- A borrowed name wears down to four syllables, and may lose whole parts.
+- Settlers sometimes cut a name down to its word for hill or creek before they do anything else
+  with it. What's left is the name that they then have to understand.
+- Nobody settles until every place is named. The first wave takes the whole island, and a later one
+  may leave one district alone.
+- The guide comes 300 years after the latest wave. More waves can still follow.
+- Nothing is saved. To see a history again, give the same seed and the same commands.

@@ -1,5 +1,6 @@
 // Plays whole games, and checks the rules in NOTES.md against the record. The checks are written
 // from the rules' words, and don't use the code that enforces them.
+import ./games { Namings, Typed, Waves }
 import ./island { Site }
 import ./lineage { Step }
 import ./names { Name }
@@ -7,21 +8,6 @@ import ./peoples { Calling, People }
 import ./places { Place }
 import ./session { Session }
 import ./world { World }
-
-// There are few of these, so that they often collide, with each other and with the words added.
-table Typed  | text: Str {
-  hill       | "Hill"
-  goat_hill  | "Goat Hill"
-  goathill   | "Goathill"
-  upper_hill | "Upper Hill"
-  north_hill | "North Hill"
-  red_hill   | "Red Hill"
-  possessive | "Mabel's Creek"
-  wordy      | "The Landing of the Last Zeppelin"
-}
-
-type Number = Int where 1 <= it <= 15
-type Waves = List<Calling> where it.size <= 4
 
 fn sound_of(name: Name) -> Text {
   name.written().lower_ascii().replace(" ", "").replace("-", "").replace("'", "")
@@ -102,34 +88,20 @@ fn check_rules(history: World, earlier: [Place]) {
   }
 }
 
-fn play(seed: Int, namings: [(Int, Typed)], waves: [Calling]) {
-  var history = World(seed)
-  for (number, typed) in namings {
-    if history.places[number - 1].lineage is not none { continue }
-    earlier = history.places
-    history.name_place(number - 1, names.parse(typed.text))
-    check_rules(history, earlier)
-  }
-
-  history.survey()
-  for calling in waves {
-    earlier = history.places
-    history.settle(calling)
-    check_rules(history, earlier)
-  }
+fn play(seed: Int, namings: Namings, waves: [Calling]) {
+  games.play(seed, namings, waves, move => check_rules(move.after, move.before.places))
 }
 
 test "the rules hold after every naming and every wave" (
   seed: Int,
-  namings: List<(Number, Typed)>,
+  namings: Namings,
   waves: Waves,
 ) {
-  play(seed, namings.map(((number, typed)) => (Int(number), typed)), waves)
+  play(seed, namings, waves)
 }
 
 test "the rules hold when every place is given the same name" {
-  typed = each(Typed.all)
-  play(each(0..3), List.filled_by(15, at => (at + 1, typed)), Calling.all)
+  play(each(0..3), games.all_called(each(Typed.all)), Calling.all)
 }
 
 test "the rules hold after many waves" { play(1, [], Calling.all.repeat(8)) }

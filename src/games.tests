@@ -1,0 +1,97 @@
+// Plays whole games for tests to watch.
+import ./lineage { Step }
+import ./names { Name }
+import ./peoples { Calling, People }
+import ./world { World }
+
+// There are few of these, so that they often collide, with each other and with the words added.
+pub table Typed | text: Str {
+  hill          | "Hill"
+  goat_hill     | "Goat Hill"
+  goathill      | "Goathill"
+  upper_hill    | "Upper Hill"
+  north_hill    | "North Hill"
+  red_hill      | "Red Hill"
+  possessive    | "Mabel's Creek"
+  wordy         | "The Landing of the Last Zeppelin"
+  // This leaves only the ground to tell namesakes apart.
+  everywhere    | "Upper Lower Great Little North South East West"
+}
+
+pub type Number = Int where 1 <= it <= 15
+pub type Namings = List<(Number, Typed)>
+pub type Waves = List<Calling> where it.size <= 4
+
+// One naming, survey or wave. `people` is none unless it was a wave.
+pub data Move { before: World, after: World, people: People? }
+
+// A step, and the name that it was taken from.
+pub data Event { found: Name, step: Step }
+
+// What the move did to the name of the place at this index.
+pub fn Move.events(self, at: Int) -> List<Event> {
+  record = @after.places[at].lineage else return []
+  known = @before.places[at].lineage?.steps.size else 0
+  var events = List<Event>(), found = @before.places[at].name() else record.origin.name
+  for step in record.steps[known..] {
+    events.push(Event { found, step })
+    found = step.name
+  }
+
+  events
+}
+
+pub fn play(seed: Int, namings: Namings, waves: [Calling], watch: fn(Move)) {
+  var history = World(seed)
+  for (number, typed) in namings {
+    if history.places[number - 1].lineage is not none { continue }
+    before = history
+    history.name_place(number - 1, names.parse(typed.text))
+    watch(Move { before, after: history, people: none })
+  }
+
+  unsurveyed = history
+  history.survey()
+  watch(Move { before: unsurveyed, after: history, people: none })
+  for calling in waves {
+    before = history
+    history.settle(calling)
+    watch(Move { before, after: history, people: history.settlers.last() })
+  }
+}
+
+pub fn all_called(typed: Typed) -> Namings { List.filled_by(15, at => (Number(at + 1), typed)) }
+
+// Fixed games that reach what's rare in generated ones, such as a name that says 'hill' 3 times.
+pub fn play_samples(watch: fn(Move)) {
+  for seed, typed in Typed.all { play(seed, all_called(typed), Calling.all, watch) }
+  for seed in 0..3 {
+    play(seed, [], [Calling.raiders, :pilgrims].repeat(3), watch)
+  }
+}
+
+pub fn on_one_line(text: Str) -> Text { text.words().list().join(" ") }
+
+// Joins items as in "a, b and c", without the program's help.
+pub fn in_a_row(items: [Text]) -> Text {
+  var row = ""
+  for at, item in items {
+    if at > 0 {
+      row.add(if at == items.size - 1 { " and " } else { ", " })
+    }
+
+    row.add(item)
+  }
+
+  row
+}
+
+// The reason that a reader should be given for a distinguishing word.
+pub table reason_for(word: Str) -> Text {
+  "upper"                                => "it stands higher"
+  "lower"                                => "it lies lower"
+  "great"                                => "it is larger"
+  "little"                               => "it is smaller"
+  "north" or "south" or "east" or "west" => "it lies farther {word}"
+  else                                   => "its ground is {word}"
+}

@@ -1,3 +1,4 @@
+import ./games { Move, Namings, Waves }
 import ./lineage { Change }
 
 fn settled(seed: Int, typed: Str, calling: Calling) -> World {
@@ -71,4 +72,42 @@ test "settlers never mistake a name that they understand" {
       expect not found.parts.all(part => history.settlers[0].understands(part))
     }
   }
+}
+
+// The locals are told from the names, as whoever last did anything to one.
+fn check_arrival(move: Move) {
+  people = move.people else return
+  var met = Set<Text>()
+  for at, place in move.before.places {
+    is_settled = people.regions.has(place.site.region)
+    expect is_settled == not move.events(at).is_empty()
+    if is_settled { met.add(place.lineage?.steps.last()?.by else "English") }
+  }
+
+  // There are so many words that even raiders learn some.
+  expect Set.of(people.learned.map(((language, _)) => language)) == met
+  expect people.learned.all(((_, meaning)) => people.language.words.has(meaning))
+
+  earlier = move.before.settlers
+  expect people.regions.size == 3 or (people.regions.size == 2 and not earlier.is_empty())
+  expect people.year > (earlier.last()?.year else 1)
+  expect not earlier.any(other => other.language.name == people.language.name)
+}
+
+test "newcomers learn the languages of the districts that they settle, and no others" (
+  seed: Int,
+  namings: Namings,
+  waves: Waves,
+) {
+  games.play(seed, namings, waves, check_arrival)
+}
+
+test "that holds of a long history too" { games.play(1, [], Calling.all.repeat(8), check_arrival) }
+
+test "traders understand most, then farmers, pilgrims and raiders" {
+  seed = each(1, 2)
+  learned = [Calling.traders, :farmers, :pilgrims, :raiders].map(
+    calling => settled(seed, "Haven", calling).settlers[0].learned.size
+  )
+  expect learned[0] > learned[1] > learned[2] > learned[3]
 }

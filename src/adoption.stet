@@ -7,8 +7,22 @@ import ./vocabulary
 // A borrowed name wears down to this length, which also keeps names from growing without end.
 const max_syllables = 4
 
+// Every part of `made` is a fossil of some part of `found`.
+pub spec fn is_borrowing(made: Name, found: Name) -> Bool {
+  made.parts.size <= found.parts.size
+    and every part in made.parts { part.is_fossil and comes_from(part, found.parts) }
+}
+
+spec fn comes_from(part: Part, sources: [Part]) -> Bool {
+  any source in sources {
+    source.meaning == part.meaning and source.language == part.language
+  }
+}
+
 // Keeps the sound of a name as well as the people can say it, and loses its meaning.
 pub fn borrow(name: Name, people: People) -> Name {
+  claim is_borrowing(result, name)
+
   var parts = name.spoken()
   for edit part in parts {
     part.sounds = people.accent.clip(people.accent.adapt(part.sounds), max_syllables)
@@ -41,6 +55,8 @@ fn syllables(part: Part) -> Int { sounds.syllable_count(part.sounds) }
 
 // Each part needs a syllable. A long name loses its slighter words first, and then its middle.
 fn drop_spare_parts(edit parts: List<Part>) {
+  claim parts.size <= (old parts).size and every part in parts { (old parts).has(part) }
+
   if parts.sum(syllables) > max_syllables and parts.any(is_weighty) { parts.retain(is_weighty) }
   if parts.size > max_syllables {
     parts.remove_range(max_syllables / 2, parts.size - max_syllables / 2)
@@ -55,6 +71,13 @@ pub fn can_translate(name: Name, people: People) -> Bool {
   name.parts.all(part => people.understands(part))
 }
 
+// `made` says what `found` said, word for word, in this language.
+pub spec fn is_translation(made: Name, found: Name, language: Str) -> Bool {
+  made.parts.size == found.parts.size and every at, part in found.parts {
+    not part.is_fossil and made.parts[at].is_word(part.meaning, language)
+  }
+}
+
 // Keeps the meaning of a name, and loses its sound.
 pub fn translate(name: Name, people: People) -> Name {
   // Settlers translate a name only if they have learned every word of it.
@@ -62,10 +85,7 @@ pub fn translate(name: Name, people: People) -> Name {
     not part.is_fossil and people.learned.has((part.language, part.meaning))
   }
 
-  claim result.parts.size == name.parts.size
-  claim every at, part in result.parts {
-    part.meaning == name.parts[at].meaning and part.language == people.language.name
-  }
+  claim is_translation(result, name, people.language.name)
 
   Name {
     parts: name.parts.map(part => people.language.word(part.meaning)),

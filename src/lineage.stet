@@ -25,8 +25,30 @@ pub type Change =
 // it.
 pub data Step { by: Text, change: Change, name: Name }
 
+// The step made its name out of `before`, by the change that it records.
+pub spec fn Step.follows(self, before: Name) -> Bool {
+  parts = @name.parts
+  match @change {
+    :borrowed => adoption.is_borrowing(@name, before)
+    :translated => adoption.is_translation(@name, before, @by)
+    :mistaken => mishearing.is_mistake(@name, before, @by)
+    :extended(kind) =>
+      parts[..parts.size - 1] == before.parts and parts[parts.size - 1].is_word(kind.name, @by)
+    :shortened(kind) => parts.size == 1 < before.parts.size
+      and before.parts.has(parts[0])
+      and parts[0].meaning == kind.name
+    :distinguished(distinction, _) =>
+      parts[1..] == before.parts and parts[0].is_word(distinction.word(), @by)
+  }
+}
+
 // There's no field for the present name, so the only way to change it is to record a step.
 pub type Lineage { pub readonly origin: Naming, pub readonly steps: List<Step> }
+  // Each step's name comes from the one before it, and so from the original naming.
+  claim every at, step in @steps {
+    step.follows(if at == 0 { @origin.name } else { @steps[at - 1].name })
+  }
+
   claim every method { @continues(old self) }
 
 pub spec fn Lineage.continues(self, earlier: Lineage) -> Bool {

@@ -16,6 +16,11 @@ pub data Part {
   is_fossil: Bool = false,
 }
 
+// The part is a living word of this language, with this meaning.
+pub spec fn Part.is_word(self, meaning: Str, language: Str) -> Bool {
+  not @is_fossil and @meaning == meaning and @language == language
+}
+
 // A language that's head first says "Hill Goat".
 pub data Style { is_head_first: Bool = false, is_hyphenated: Bool = false }
 

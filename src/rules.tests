@@ -7,6 +7,7 @@ import ./names { Name }
 import ./peoples { Calling, People }
 import ./places { Place }
 import ./session { Session }
+import ./sounds
 import ./world { World }
 
 fn sound_of(name: Name) -> Text {
@@ -27,10 +28,57 @@ fn is_true_of(word: Str, site: Site, rival: Site) -> Bool {
   }
 }
 
+// Each part is the start of one of the old parts as these people say it, and they keep their order.
+fn check_borrowing(found: Name, made: Name, people: People) {
+  sources = found.spoken()
+  var next = 0
+  for part in made.spoken() {
+    skipped = sources[next..].find_where(source => {
+      source.meaning == part.meaning
+        and source.language == part.language
+        and people.accent.adapt(source.sounds).starts_with(part.sounds)
+    }) else panic("{part.spelling} isn't in {found.written()}")
+
+    next += skipped + 1
+    expect part.spelling == sounds.spell(part.sounds) and sounds.syllable_count(part.sounds) > 0
+  }
+
+  // It only wears down if it's longer than four syllables.
+  in_full = sources.sum(source => sounds.syllable_count(people.accent.adapt(source.sounds)))
+  syllables = made.parts.sum(part => sounds.syllable_count(part.sounds))
+  expect if in_full <= 4 { syllables == in_full } else { syllables <= 4 }
+}
+
+// The new words are the people's own, and sound like what they replace without meaning the same.
+fn check_mistake(found: Name, made: Name, people: People) {
+  var replaced = found, words = made
+  if made.parts.last() is some(kept) and kept.is_fossil {
+    expect replaced.parts.last() == kept
+    replaced = Name { ..found, parts: found.parts[..found.parts.size - 1] }
+    words = Name { ..made, parts: made.parts[..made.parts.size - 1] }
+  }
+
+  for word in words.parts {
+    expect word == people.language.word(word.meaning)
+    expect not replaced.parts.any(part => part.meaning == word.meaning)
+  }
+
+  heard = replaced.spoken().flat_map(part => part.sounds)
+  said = words.spoken().flat_map(part => part.sounds)
+  expect 4 * sounds.distance(heard, said) <= 5 * heard.size
+}
+
 fn check_step(history: World, place: Place, before: Name, step: Step) {
   people = history.settlers.first_where(people => people.language.name == step.by)
   meanings_before = before.parts.map(part => part.meaning)
   meanings = step.name.parts.map(part => part.meaning)
+  if people is some(settlers) {
+    for part in step.name.parts {
+      is_new = not part.is_fossil and not before.parts.has(part)
+      if is_new { expect part == settlers.language.word(part.meaning) }
+    }
+  }
+
   match step.change {
     :translated => {
       settlers = people else panic("only settlers translate")
@@ -39,9 +87,14 @@ fn check_step(history: World, place: Place, before: Name, step: Step) {
         expect not part.is_fossil and settlers.learned.has((part.language, part.meaning))
       }
     }
-    :borrowed =>
+    :borrowed => {
       expect step.name.parts.all(part => part.is_fossil and meanings_before.has(part.meaning))
-    :mistaken => expect meanings != meanings_before
+      check_borrowing(before, step.name, people else panic("only settlers borrow"))
+    }
+    :mistaken => {
+      expect meanings != meanings_before
+      check_mistake(before, step.name, people else panic("only settlers mistake"))
+    }
     :extended(_) => expect meanings == meanings_before + [place.site.kind.name]
     :shortened(_) => expect meanings == [place.site.kind.name] and meanings_before.has(meanings[0])
     :distinguished(_, rivals) => {

@@ -17,3 +17,16 @@ test "the difference between sounds is the same both ways" (a: Sound, b: Sound) 
 expect distance(read_plainly("gothil"), read_plainly("gothil")) == 0
 expect distance(read_plainly("pata"), read_plainly("bat")) == difference(:p, :b) + gap
 expect distance([], read_plainly("bat")) == 3 * gap
+
+type Word = List<Sound> where it.size <= 5
+
+// Tries every way of turning one word into the other.
+fn slow_distance(a: [Sound], b: [Sound]) -> Int {
+  if a.is_empty() or b.is_empty() { return 3 * (a.size + b.size) }
+  swapped = difference(a[0], b[0]) + slow_distance(a[1..], b[1..])
+  min(swapped, 3 + min(slow_distance(a[1..], b), slow_distance(a, b[1..])))
+}
+
+test "the distance is that of the cheapest changes" (a: Word, b: Word) {
+  expect distance(a, b) == slow_distance(a, b)
+}

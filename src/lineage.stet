@@ -107,7 +107,12 @@ pub fn Lineage.distinguish(
   site: Site,
   rivals: [Site],
 ) {
-  proved require distinction.is_true(site, rivals)
+  proved require rivals.size > 0 and distinction.is_true(site, rivals)
+  claim @steps.size == old @steps.size + 1 and @steps[@steps.size - 1].by == language.name
+  claim @steps[@steps.size - 1].change is :distinguished(word, numbers)
+    and word == distinction
+    and numbers.size == rivals.size
+    and every at, rival in rivals { numbers[at] == rival.number }
 
   name = @name().qualified(language.word(distinction.word()))
   @steps.push(Step {

@@ -1,6 +1,8 @@
 // Tells apart the places in a district that have ended up with the same name.
 import ./distinctions
+import ./island { Site }
 import ./languages { Language }
+import ./lineage { Step }
 import ./names { Part }
 import ./places { Place, all_continue }
 
@@ -14,17 +16,91 @@ pub spec fn are_all_apart(places: [Place]) -> Bool {
   }
 }
 
+// Some other place has the same name as `places[at]`, and is in the same district.
+pub spec fn has_namesake(places: [Place], at: Int) -> Bool {
+  0 <= at < places.size
+    and any other in 0..places.size { other != at and are_namesakes(places[at], places[other]) }
+}
+
+// The first thing to happen to the place since `earlier` is that it gained a distinguishing word.
+pub spec fn gained_a_word(place: Place, earlier: Place) -> Bool {
+  known = earlier.steps().size
+  place.steps().size > known and place.steps()[known].change is :distinguished(..)
+}
+
+// The step gives `places[at]` a word that's true of it beside each of its namesakes, and lists
+// just those as its rivals.
+spec fn tells_apart(step: Step, places: [Place], at: Int) -> Bool {
+  :distinguished(distinction, rivals) = step.change else return false
+  if not 0 <= at < places.size { return false }
+  place = places[at]
+  (every other in 0..places.size {
+    if other != at and are_namesakes(place, places[other]) {
+      distinctions.word_fits(distinction.word(), place.site, places[other].site)
+        and rivals.has(places[other].site.number)
+    }
+  })
+    and every number in rivals {
+      any other in 0..places.size {
+        other != at and are_namesakes(place, places[other]) and places[other].site.number == number
+      }
+    }
+}
+
+// These are the sites of all the namesakes of `places[at]`, and no others.
+spec fn are_rivals(rivals: [Site], places: [Place], at: Int) -> Bool {
+  0 <= at < places.size
+    and (every other in 0..places.size {
+      if other != at and are_namesakes(places[at], places[other]) { rivals.has(places[other].site) }
+    })
+    and every rival in rivals {
+      any other in 0..places.size {
+        other != at and are_namesakes(places[at], places[other]) and places[other].site == rival
+      }
+    }
+}
+
+// `place` is `earlier[at]` with one more step, which tells it apart in this language.
+spec fn is_told_apart(place: Place, earlier: [Place], at: Int, language: Str) -> Bool {
+  if not 0 <= at < earlier.size { return false }
+  known = earlier[at].steps().size
+  place.steps().size == known + 1
+    and place.steps()[known].by == language
+    and tells_apart(place.steps()[known], earlier, at)
+}
+
 // One round is nearly always enough. Another follows only if a place's ground gave it a name that a
 // neighbour already had, and since no two neighbours share a ground, that can't go on.
 pub fn tell_apart(edit places: [Place], language: Language) {
   claim are_all_apart(places)
   claim all_continue(places, old places)
 
-  while find_namesake(places) is some(at) { split_group(edit places, at, language) }
+  // It isn't enough for one of two namesakes to give way.
+  claim every at in 0..places.size {
+    if has_namesake(old places, at) { gained_a_word(places[at], (old places)[at]) }
+  }
+
+  while find_namesake(places) is some(first) {
+    invariant all_continue(places, old places)
+    invariant every at in 0..places.size {
+      places[at] == (old places)[at] or gained_a_word(places[at], (old places)[at])
+    }
+
+    invariant every a in 0..places.size {
+      every b in 0..places.size {
+        if are_namesakes((old places)[a], (old places)[b]) and places[a] == (old places)[a] {
+          places[b] == (old places)[b]
+        }
+      }
+    }
+
+    split_group(edit places, first, language)
+  }
 }
 
 fn find_namesake(places: [Place]) -> Int? {
   claim if result is none { are_all_apart(places) }
+  claim if result is some(at) { has_namesake(places, at) }
 
   for i in 0..places.size {
     for j in 0..i {
@@ -37,19 +113,54 @@ fn find_namesake(places: [Place]) -> Int? {
 
 // Adds a word to the name of `places[first]`, and to that of each of its namesakes.
 fn split_group(edit places: [Place], first: Int, language: Language) {
+  proved require has_namesake(places, first)
   claim all_continue(places, old places)
+  claim every at in 0..places.size {
+    if are_namesakes((old places)[first], (old places)[at]) {
+      is_told_apart(places[at], old places, at, language.name)
+    } else {
+      places[at] == (old places)[at]
+    }
+  }
 
   group =
     List.filled_by(places.size, at => at).filter(at => are_namesakes(places[first], places[at]))
+  prove every at in 0..places.size { group.has(at) == are_namesakes(places[first], places[at]) }
+  prove every at in group { 0 <= at < places.size }
+  prove every i in 0..group.size {
+    every j in 0..i { group[j] < group[i] }
+  }
+
   noticed = distinctions.noticed_about(places[first].site.kind)
-  for at in group {
+  for done, at in group {
+    invariant all_continue(places, old places)
+    invariant every other in 0..places.size {
+      if group[..done].has(other) {
+        is_told_apart(places[other], old places, other, language.name)
+      } else {
+        places[other] == (old places)[other]
+      }
+    }
+
     site = places[at].site
     rivals = group.filter(other => other != at).map(other => places[other].site)
+    spec others = group.filter(other => other != at)
+    prove are_namesakes((old places)[first], (old places)[at])
+    prove every other in 0..places.size {
+      if other != at and are_namesakes((old places)[at], (old places)[other]) { others.has(other) }
+    }
+
+    prove every other in others {
+      0 <= other < places.size and rivals.has((old places)[other].site)
+    }
+
+    prove are_rivals(rivals, old places, at)
     usable =
       noticed.filter(comparison => is_usable(language.word(comparison.name), places[at], places))
     distinction = distinctions.choose(site, rivals, usable)
     edit record = places[at].lineage else panic("a namesake has a name")
     record.distinguish(language, distinction, site, rivals)
+    prove tells_apart(record.steps[record.steps.size - 1], old places, at)
   }
 }
 

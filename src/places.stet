@@ -1,7 +1,7 @@
 // A site, together with all that people have made of it.
 import ./happenings { Happening }
 import ./island { Site }
-import ./lineage { Lineage }
+import ./lineage { Lineage, Step }
 import ./names { Name }
 
 // A place has no lineage until it's named.
@@ -20,6 +20,10 @@ pub fn Place.ideas(self) -> List<Name> {
   @happening.ideas.map(idea => {
     names.parse("{idea} {@site.kind.name}") catch _ { panic("the ideas are plain English") }
   })
+}
+
+pub spec fn Place.steps(self) -> [Step] {
+  if @lineage is some(record) { record.steps } else { [] }
 }
 
 // The place is where it was, and its record has only been added to.

@@ -27,6 +27,12 @@ pub data People {
 
 // Picks up some of a language. They never learn a word that they have no word of their own for.
 pub fn People.learn(edit self, foreign: Str, edit rng: random.Rng) {
+  claim identical(self, People { ..old self, learned: @learned })
+  claim every (language, meaning) in @learned {
+    (old @learned).has((language, meaning))
+      or (language == foreign and @language.words.has(meaning))
+  }
+
   for meaning, _ in @language.words {
     if rng.chance(@calling.fluency) { @learned.add((foreign, meaning)) }
   }

@@ -29,6 +29,8 @@ pub type World {
 }
   // No two places in a district have the same name.
   claim namesakes.are_all_apart(@places)
+  // No wave knows a word that it couldn't have heard from the locals.
+  claim every wave, people in @settlers { could_have_learned(people, @settlers[..wave]) }
   // No place loses its original naming, or any step since.
   claim every method { all_continue(@places, old @places) }
 
@@ -65,6 +67,9 @@ pub fn World.survey(edit self) {
 pub fn World.settle(edit self, calling: Calling?) {
   require @unnamed_count() == 0
 
+  claim @settlers.size == old @settlers.size + 1
+  claim identical(@settlers[..@settlers.size - 1], (old @settlers)[..])
+
   people = @next_people(calling)
   settling.take_over(edit @places, people, edit @rng)
   namesakes.tell_apart(edit @places, people.language)
@@ -72,6 +77,9 @@ pub fn World.settle(edit self, calling: Calling?) {
 }
 
 fn World.next_people(edit self, calling: Calling?) -> People {
+  claim identical(self, World { ..old self, rng: @rng })
+  claim could_have_learned(result, @settlers)
+
   accent = @accents[@settlers.size % @accents.size]
   taken = Set.of(@settlers.map(people => people.language.name.lower_ascii()))
   name = capitalize(sounds.spell(languages.coin_unused(accent, 2, taken, edit @rng)))
@@ -89,15 +97,39 @@ fn World.next_people(edit self, calling: Calling?) -> People {
   }
 
   for local in Set.of(regions.map(region => @language_of(region))) {
+    invariant people.regions == regions and could_have_learned(people, @settlers)
+
     people.learn(local, edit @rng)
   }
 
   people
 }
 
+// Each word that the people know is from the language of a district that they settle, as the
+// `earlier` waves left it, and they have a word of their own for it.
+spec fn could_have_learned(people: People, earlier: [People]) -> Bool {
+  every (language, meaning) in people.learned {
+    people.language.words.has(meaning)
+      and any region in people.regions { speaks_last(language, earlier, region) }
+  }
+}
+
 // The name of the language that's spoken in a district now.
 pub fn World.language_of(self, region: Region) -> Text {
+  claim speaks_last(result, @settlers, region)
+
   @settlers.last_where(people => people.regions.has(region))?.language.name else names.english_name
+}
+
+// The language is that of a wave that settled the district, and no later wave did. It's English if
+// none has.
+spec fn speaks_last(language: Str, settlers: [People], region: Region) -> Bool {
+  (language == names.english_name and every people in settlers { not people.regions.has(region) })
+    or any wave in 0..settlers.size {
+      settlers[wave].language.name == language
+        and settlers[wave].regions.has(region)
+        and every later in wave + 1..settlers.size { not settlers[later].regions.has(region) }
+    }
 }
 
 // Every language has the common words, and those that the player brought. A word with an

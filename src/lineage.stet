@@ -55,6 +55,18 @@ pub spec fn Lineage.continues(self, earlier: Lineage) -> Bool {
   @origin == earlier.origin and @steps.starts_with(earlier.steps)
 }
 
+// These people made every step since `earlier`, and had learned all of any name that they
+// translated.
+pub spec fn Lineage.is_work_of(self, people: People, earlier: Lineage) -> Bool {
+  @continues(earlier) and every at in earlier.steps.size..@steps.size {
+    @steps[at].by == people.language.name and match @steps[at].change {
+      :translated => people.has_learned(@name_before(at))
+      :distinguished(..) => false
+      else => true
+    }
+  }
+}
+
 pub fn Lineage.new(take origin: Naming) -> Lineage { Lineage { origin, steps: [] } }
 
 // The name that the place has now.

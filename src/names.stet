@@ -27,6 +27,11 @@ pub data Style { is_head_first: Bool = false, is_hyphenated: Bool = false }
 // The parts are kept in English order, whatever the style.
 pub data Name { parts: List<Part>, style: Style = Style {} } where parts.size > 0
 
+// Every part that isn't a fossil is a word of this language.
+pub spec fn Name.is_in(self, language: Str) -> Bool {
+  every part in @parts { part.is_fossil or part.language == language }
+}
+
 pub table Unsayable | reason: Str {
   no_letters        | "A name needs at least one letter."
   strange_marks     | "Spell it out in the letters a to z, so that the settlers can try to say it."
@@ -36,6 +41,8 @@ const separators = ascii_set(" \t-,.!?\"")
 
 // Reads a name as the player typed it. Accents and punctuation are dropped, but not apostrophes.
 pub fn parse(typed: Str) -> Name {
+  claim if succeeds { result.is_in(english_name) }
+
   var plain = ""
   for c in unicode.nfd(typed).replace("’", "'").chars {
     is_accent = 0x300 <= Int(c) <= 0x36f

@@ -1,6 +1,6 @@
 // Tells apart the places in a district that have ended up with the same name.
 import ./distinctions
-import ./island { Site }
+import ./island { Region, Site }
 import ./languages { Language }
 import ./lineage { Step }
 import ./names { Part }
@@ -69,6 +69,26 @@ spec fn is_told_apart(place: Place, earlier: [Place], at: Int, language: Str) ->
     and tells_apart(place.steps()[known], earlier, at)
 }
 
+// All that has happened to `earlier[at]` is that it gained words of this language, and not even
+// that unless its district had namesakes.
+pub spec fn only_gained_words(place: Place, earlier: [Place], at: Int, language: Str) -> Bool {
+  if not 0 <= at < earlier.size { return false }
+  was = earlier[at]
+  place == was
+    or (had_namesakes(earlier, was.site.region)
+      and was.lineage is not none
+      and (not was.is_in(language) or place.is_in(language))
+      and every step in was.steps().size..place.steps().size {
+        place.steps()[step].by == language and place.steps()[step].change is :distinguished(..)
+      })
+}
+
+pub spec fn had_namesakes(places: [Place], region: Region) -> Bool {
+  any at in 0..places.size {
+    places[at].site.region == region and has_namesake(places, at)
+  }
+}
+
 // One round is nearly always enough. Another follows only if a place's ground gave it a name that a
 // neighbour already had, and since no two neighbours share a ground, that can't go on.
 pub fn tell_apart(edit places: [Place], language: Language) {
@@ -80,7 +100,10 @@ pub fn tell_apart(edit places: [Place], language: Language) {
     if has_namesake(old places, at) { gained_a_word(places[at], (old places)[at]) }
   }
 
+  claim every at, place in places { only_gained_words(place, old places, at, language.name) }
+
   while find_namesake(places) is some(first) {
+    invariant every at, place in places { only_gained_words(place, old places, at, language.name) }
     invariant all_continue(places, old places)
     invariant every at in 0..places.size {
       places[at] == (old places)[at] or gained_a_word(places[at], (old places)[at])

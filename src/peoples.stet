@@ -3,7 +3,7 @@ import random
 import ./accents { Accent }
 import ./island { Region }
 import ./languages { Language }
-import ./names { Part }
+import ./names { Name, Part }
 
 // `fluency` is the chance of learning each of the locals' words. `fancy` is the chance of taking
 // a borrowed name for words of their own, when it sounds like some.
@@ -35,6 +35,12 @@ pub fn People.learn(edit self, foreign: Str, edit rng: random.Rng) {
 
   for meaning, _ in @language.words {
     if rng.chance(@calling.fluency) { @learned.add((foreign, meaning)) }
+  }
+}
+
+pub spec fn People.has_learned(self, name: Name) -> Bool {
+  every part in name.parts {
+    not part.is_fossil and @learned.has((part.language, part.meaning))
   }
 }
 

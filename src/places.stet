@@ -17,6 +17,8 @@ pub fn Place.title(self) -> Text { @name()?.written() else "(no name yet)" }
 
 // The names that the happening suggests.
 pub fn Place.ideas(self) -> List<Name> {
+  claim every idea in result { idea.is_in(names.english_name) }
+
   @happening.ideas.map(idea => {
     names.parse("{idea} {@site.kind.name}") catch _ { panic("the ideas are plain English") }
   })
@@ -24,6 +26,10 @@ pub fn Place.ideas(self) -> List<Name> {
 
 pub spec fn Place.steps(self) -> [Step] {
   if @lineage is some(record) { record.steps } else { [] }
+}
+
+pub spec fn Place.is_in(self, language: Str) -> Bool {
+  if @lineage is some(record) { record.name().is_in(language) } else { true }
 }
 
 // The place is where it was, and its record has only been added to.

@@ -13,17 +13,50 @@ const extending_chance = 0.5
 // The chance that a district's settlers call each hill, say, just "the Hill".
 const shortening_chance = 0.2
 
+// The people have done something with the name, and all that's understood of it is now theirs.
+pub spec fn is_taken_over(place: Place, earlier: Place, people: People) -> Bool {
+  place.lineage is some(now)
+    and earlier.lineage is some(was)
+    and now.is_work_of(people, was)
+    and now.steps.size > was.steps.size
+    and now.name().is_in(people.language.name)
+}
+
 // Every place has to have a name. Some may be left as namesakes.
 pub fn take_over(edit places: [Place], people: People, edit rng: random.Rng) {
   claim all_continue(places, old places)
+  claim every at, place in places {
+    if people.regions.has(place.site.region) {
+      is_taken_over(place, (old places)[at], people)
+    } else {
+      place == (old places)[at]
+    }
+  }
 
-  for region in people.regions {
+  for done, region in people.regions {
     invariant all_continue(places, old places)
+    invariant every at, place in places {
+      if people.regions[..done].has(place.site.region) {
+        is_taken_over(place, (old places)[at], people)
+      } else {
+        place == (old places)[at]
+      }
+    }
 
     kinds =
       places.map(place => place.site).filter(site => site.region == region).map(site => site.kind)
     shortened_kind = if rng.chance(shortening_chance) { rng.choice(kinds) } else { none }
-    for edit place in places {
+    for index, edit place in places {
+      invariant all_continue(places, old places)
+      invariant every at, other in places {
+        if people.regions[..done].has(other.site.region)
+            or (at < index and other.site.region == region) {
+          is_taken_over(other, (old places)[at], people)
+        } else {
+          other == (old places)[at]
+        }
+      }
+
       if place.site.region != region { continue }
       kind = place.site.kind
       edit record = place.lineage else panic("every place is named before anyone settles")
@@ -34,7 +67,8 @@ pub fn take_over(edit places: [Place], people: People, edit rng: random.Rng) {
 }
 
 fn adopt(edit record: Lineage, kind: Kind, people: People, edit rng: random.Rng) {
-  claim record.continues(old record)
+  claim record.is_work_of(people, old record) and record.steps.size > old record.steps.size
+  claim record.name().is_in(people.language.name)
 
   found = record.name()
   if adoption.can_translate(found, people) {

@@ -31,6 +31,12 @@ pub type World {
   claim namesakes.are_all_apart(@places)
   // No wave knows a word that it couldn't have heard from the locals.
   claim every wave, people in @settlers { could_have_learned(people, @settlers[..wave]) }
+  // Every translation was made by a wave that had learned each part of the name.
+  claim every place in @places { was_understood(place, @settlers) }
+  // Whatever is understood of a name is in the language of its district's latest settlers.
+  claim every place in @places { place.is_in(local_language(@settlers, place.site.region)) }
+  // Nobody settles until every place is named.
+  claim @settlers.is_empty() or every place in @places { place.lineage is not none }
   // No place loses its original naming, or any step since.
   claim every method { all_continue(@places, old @places) }
 
@@ -48,6 +54,10 @@ pub fn World.unnamed_count(self) -> Int { @places.count(place => place.lineage i
 // Gives a place its original name.
 pub fn World.name_place(edit self, at: Int, take name: Name) {
   require 0 <= at < @places.size and @places[at].lineage is none
+  proved require name.is_in(names.english_name)
+  claim @places[at].lineage is some(record)
+    and record.origin.name == old name
+    and record.origin.occasion == @places[at].happening.story
 
   @places[at].lineage = Lineage(Naming { name, occasion: @places[at].happening.story })
   namesakes.tell_apart(edit @places, languages.english())
@@ -69,6 +79,17 @@ pub fn World.settle(edit self, calling: Calling?) {
 
   claim @settlers.size == old @settlers.size + 1
   claim identical(@settlers[..@settlers.size - 1], (old @settlers)[..])
+
+  // The record credits this wave with all that it did, which is something to every name that it
+  // met.
+  claim every at, place in @places {
+    newcomers = @settlers[@settlers.size - 1]
+    known = (old @places)[at].steps().size
+    (place.steps().size > known) == newcomers.regions.has(place.site.region)
+      and every step in known..place.steps().size {
+        place.steps()[step].by == newcomers.language.name
+      }
+  }
 
   people = @next_people(calling)
   settling.take_over(edit @places, people, edit @rng)
@@ -110,26 +131,33 @@ fn World.next_people(edit self, calling: Calling?) -> People {
 spec fn could_have_learned(people: People, earlier: [People]) -> Bool {
   every (language, meaning) in people.learned {
     people.language.words.has(meaning)
-      and any region in people.regions { speaks_last(language, earlier, region) }
+      and any region in people.regions { language == local_language(earlier, region) }
   }
 }
 
 // The name of the language that's spoken in a district now.
 pub fn World.language_of(self, region: Region) -> Text {
-  claim speaks_last(result, @settlers, region)
+  claim result == local_language(@settlers, region)
 
   @settlers.last_where(people => people.regions.has(region))?.language.name else names.english_name
 }
 
-// The language is that of a wave that settled the district, and no later wave did. It's English if
-// none has.
-spec fn speaks_last(language: Str, settlers: [People], region: Region) -> Bool {
-  (language == names.english_name and every people in settlers { not people.regions.has(region) })
-    or any wave in 0..settlers.size {
-      settlers[wave].language.name == language
-        and settlers[wave].regions.has(region)
-        and every later in wave + 1..settlers.size { not settlers[later].regions.has(region) }
+// The language of the latest wave to settle the district, or English if none has.
+spec fn local_language(settlers: [People], region: Region) -> Str {
+  latest = settlers.last() else return names.english_name
+  if latest.regions.has(region) { return latest.language.name }
+  local_language(settlers[..settlers.size - 1], region)
+}
+
+spec fn was_understood(place: Place, settlers: [People]) -> Bool {
+  record = place.lineage else return true
+  every at, step in record.steps {
+    if step.change is :translated {
+      any people in settlers {
+        people.language.name == step.by and people.has_learned(record.name_before(at))
+      }
     }
+  }
 }
 
 // Every language has the common words, and those that the player brought. A word with an

@@ -53,11 +53,36 @@ pub data Shore { north: Int, south: Int }
 // The sites are numbered from 1, from west to east.
 pub data Island { shores: List<Shore>, sites: List<Site> }
 
+// A site's number finds it, and no two in a district have the same ground.
+pub spec fn are_distinct(sites: [Site]) -> Bool {
+  every at, site in sites {
+    site.number == at + 1 and every other in 0..at {
+      sites[other].region != site.region or sites[other].ground != site.ground
+    }
+  }
+}
+
 pub fn dredge(edit rng: random.Rng) -> Island {
+  claim are_distinct(result.sites)
+
   var island = Island { shores: coastline(edit rng), sites: [] }
-  for region in Region.all {
+  for done, region in Region.all {
+    invariant are_distinct(island.sites)
+    invariant every site in island.sites { Int(site.region) < done }
+
     grounds = rng.sample(Ground.all, sites_per_district)
+    prove every j in 0..grounds.size {
+      every i in 0..j { grounds[i] != grounds[j] }
+    }
+
     for slot, kind in district_kinds(edit rng) {
+      invariant are_distinct(island.sites)
+      invariant every site in island.sites {
+        Int(site.region) < done
+          or (site.region == region
+            and any before in 0..min(slot, grounds.size) { grounds[before] == site.ground })
+      }
+
       number = island.sites.size + 1
       column = first_site_column + (number - 1) * columns_per_site
       island.sites.push(Site {

@@ -4,7 +4,7 @@ import ./island { Region, Site }
 import ./languages { Language }
 import ./lineage { Step }
 import ./names { Part }
-import ./places { Place, all_continue }
+import ./places { Place, all_continue, are_distinct }
 
 pub fn are_namesakes(a: Place, b: Place) -> Bool {
   a.site.region == b.site.region and a.name() is some(name) and b.is_called(name)
@@ -13,6 +13,25 @@ pub fn are_namesakes(a: Place, b: Place) -> Bool {
 pub spec fn are_all_apart(places: [Place]) -> Bool {
   every i in 0..places.size {
     every j in 0..i { not are_namesakes(places[i], places[j]) }
+  }
+}
+
+// Every distinguishing word on record is true of its place, beside each rival that the record
+// gives.
+pub spec fn are_all_true(places: [Place]) -> Bool {
+  every place in places {
+    every step in place.steps() { is_true_step(step, place.site, places) }
+  }
+}
+
+// The rivals are other sites in the district, and the word isn't true of any of them as well.
+pub spec fn is_true_step(step: Step, site: Site, places: [Place]) -> Bool {
+  :distinguished(distinction, rivals) = step.change else return true
+  rivals.size > 0 and every number in rivals {
+    1 <= number <= places.size
+      and places[number - 1].site.region == site.region
+      and distinctions.word_fits(distinction.word(), site, places[number - 1].site)
+      and not distinctions.word_fits(distinction.word(), places[number - 1].site, site)
   }
 }
 
@@ -92,7 +111,8 @@ pub spec fn had_namesakes(places: [Place], region: Region) -> Bool {
 // One round is nearly always enough. Another follows only if a place's ground gave it a name that a
 // neighbour already had, and since no two neighbours share a ground, that can't go on.
 pub fn tell_apart(edit places: [Place], language: Language) {
-  claim are_all_apart(places)
+  proved require are_distinct(places) and are_all_true(places)
+  claim are_all_apart(places) and are_all_true(places)
   claim all_continue(places, old places)
 
   // It isn't enough for one of two namesakes to give way.
@@ -103,6 +123,7 @@ pub fn tell_apart(edit places: [Place], language: Language) {
   claim every at, place in places { only_gained_words(place, old places, at, language.name) }
 
   while find_namesake(places) is some(first) {
+    invariant are_all_true(places)
     invariant every at, place in places { only_gained_words(place, old places, at, language.name) }
     invariant all_continue(places, old places)
     invariant every at in 0..places.size {
@@ -136,7 +157,8 @@ fn find_namesake(places: [Place]) -> Int? {
 
 // Adds a word to the name of `places[first]`, and to that of each of its namesakes.
 fn split_group(edit places: [Place], first: Int, language: Language) {
-  proved require has_namesake(places, first)
+  proved require has_namesake(places, first) and are_distinct(places) and are_all_true(places)
+  claim are_all_true(places)
   claim all_continue(places, old places)
   claim every at in 0..places.size {
     if are_namesakes((old places)[first], (old places)[at]) {
@@ -157,6 +179,7 @@ fn split_group(edit places: [Place], first: Int, language: Language) {
   noticed = distinctions.noticed_about(places[first].site.kind)
   for done, at in group {
     invariant all_continue(places, old places)
+    invariant are_all_true(places)
     invariant every other in 0..places.size {
       if group[..done].has(other) {
         is_told_apart(places[other], old places, other, language.name)
@@ -183,6 +206,7 @@ fn split_group(edit places: [Place], first: Int, language: Language) {
     distinction = distinctions.choose(site, rivals, usable)
     edit record = places[at].lineage else panic("a namesake has a name")
     record.distinguish(language, distinction, site, rivals)
+    prove is_true_step(record.steps[record.steps.size - 1], site, old places)
     prove tells_apart(record.steps[record.steps.size - 1], old places, at)
   }
 }

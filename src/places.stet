@@ -40,6 +40,10 @@ pub spec fn Place.continues(self, earlier: Place) -> Bool {
   }
 }
 
+pub spec fn are_distinct(places: [Place]) -> Bool {
+  island.are_distinct(places.map(place => place.site))
+}
+
 pub spec fn all_continue(places: [Place], earlier: [Place]) -> Bool {
   places.size == earlier.size and every at in 0..places.size { places[at].continues(earlier[at]) }
 }

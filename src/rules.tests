@@ -14,6 +14,11 @@ fn sound_of(name: Name) -> Text {
   name.written().lower_ascii().replace(" ", "").replace("-", "").replace("'", "")
 }
 
+// This goes by whole words, since there's a "red" in "dredged chalk".
+fn is_described_as(word: Str, site: Site) -> Bool {
+  site.ground.description.trim_suffix(".").words().has(word)
+}
+
 fn is_true_of(word: Str, site: Site, rival: Site) -> Bool {
   match word {
     "upper" => site.feet_high > rival.feet_high
@@ -24,7 +29,7 @@ fn is_true_of(word: Str, site: Site, rival: Site) -> Bool {
     "south" => site.row > rival.row
     "east" => site.number > rival.number
     "west" => site.number < rival.number
-    else => site.ground.description.contains(word) and not rival.ground.description.contains(word)
+    else => is_described_as(word, site) and not is_described_as(word, rival)
   }
 }
 
@@ -155,6 +160,21 @@ test "the rules hold after every naming and every wave" (
 
 test "the rules hold when every place is given the same name" {
   play(each(0..3), games.all_called(each(Typed.all)), Calling.all)
+}
+
+// Which of a district's places lend their grounds to the start of a name.
+type Neighbour = Int where 0 <= it < 5
+type Lenders = List<Neighbour> where it.size <= 2
+
+// Only a ground can tell these names apart, and it often makes a neighbour's name.
+test "telling apart finishes, however many rounds it takes" (seed: Int, starts: [Lenders; 5]) {
+  var history = World(seed)
+  for at, lenders in starts {
+    grounds = lenders.map(lender => history.places[lender].site.ground.name).join(" ")
+    earlier = history.places
+    history.name_place(at, names.parse("{grounds} {Typed.everywhere.text}"))
+    check_rules(history, earlier)
+  }
 }
 
 test "the rules hold after many waves" { play(1, [], Calling.all.repeat(8)) }

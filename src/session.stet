@@ -4,7 +4,7 @@ import ./gazetteer
 import ./guide
 import ./names
 import ./peoples { Calling }
-import ./places { Place }
+import ./places { Place, all_continue }
 import ./prose { wrap }
 import ./reports
 import ./world { World }
@@ -33,10 +33,12 @@ pub type Session {
   here: Int = 0,
   pub readonly has_quit: Bool = false,
 }
+  // No command loses what was recorded, as it would by starting the history again.
+  claim every method { all_continue(@history.places, old @history.places) }
 
-pub fn Session.new(seed: Int) -> Session { Session { history: World(seed) } }
+pub fn Session.new(seed: Int) -> Session uses nothing { Session { history: World(seed) } }
 
-pub fn Session.welcome(self) -> Text {
+pub fn Session.welcome(self) -> Text uses nothing {
   opening = wrap(
     "The dredgers have finished, and nothing here has a name. Walk the island and call each place "
       + "after whatever happens there: type name a, name b, name c, or name and words of your "
@@ -47,12 +49,19 @@ pub fn Session.welcome(self) -> Text {
   )
 }
 
-pub fn Session.answer(edit self, line: Str) -> Text {
+pub fn Session.answer(edit self, line: Str) -> Text uses nothing {
   (verb, rest) = line.trim().cut_in(ascii_set(" \t"))
   @obey(verb, (rest else "").trim()) catch refused { wrap(refused.reason) }
 }
 
 fn Session.obey(edit self, verb: Str, operand: Str) -> Text {
+  claim if fails { identical(self, old self) }
+
+  // Looking changes nothing of the history, not even the dice that will decide the rest of it.
+  claim if Command.from_name(verb.lower_ascii()) is not some(:name | :survey | :settle) {
+    identical(@history, old @history)
+  }
+
   command = Command.from_name(verb.lower_ascii())
     else fail refusal("That isn't a command. Type help to see them all.")
   if command.operand.is_empty() and not operand.is_empty() {

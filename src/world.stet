@@ -8,7 +8,7 @@ import ./lineage { Lineage, Naming }
 import ./names { Name }
 import ./namesakes
 import ./peoples { Calling, People }
-import ./places { Place, all_continue }
+import ./places { Place, all_continue, are_distinct }
 import ./prose { capitalize }
 import ./settling
 import ./sounds
@@ -29,6 +29,9 @@ pub type World {
 }
   // No two places in a district have the same name.
   claim namesakes.are_all_apart(@places)
+  claim are_distinct(@places)
+  // A distinguishing word is true of the place that gained it, and not of its rivals.
+  claim namesakes.are_all_true(@places)
   // No wave knows a word that it couldn't have heard from the locals.
   claim every wave, people in @settlers { could_have_learned(people, @settlers[..wave]) }
   // Every translation was made by a wave that had learned each part of the name.

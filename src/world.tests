@@ -111,3 +111,17 @@ test "traders understand most, then farmers, pilgrims and raiders" {
   )
   expect learned[0] > learned[1] > learned[2] > learned[3]
 }
+
+// The gazetteer finds a step's wave by its name.
+test "a wave never takes an earlier one's name, even with the same accent and the same dice" (
+  seed: Int,
+) {
+  var history = World(seed)
+  history.survey()
+  history.accents.truncate(1)
+  dice = history.rng
+  history.settle(none)
+  history.rng = dice
+  history.settle(none)
+  expect history.settlers[0].language.name != history.settlers[1].language.name
+}

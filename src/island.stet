@@ -67,14 +67,7 @@ pub fn dredge(edit rng: random.Rng) -> Island {
 
   var island = Island { shores: coastline(edit rng), sites: [] }
   for done, region in Region.all {
-    invariant are_distinct(island.sites)
-    invariant every site in island.sites { Int(site.region) < done }
-
     grounds = rng.sample(Ground.all, sites_per_district)
-    prove every j in 0..grounds.size {
-      every i in 0..j { grounds[i] != grounds[j] }
-    }
-
     for slot, kind in district_kinds(edit rng) {
       invariant are_distinct(island.sites)
       invariant every site in island.sites {

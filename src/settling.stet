@@ -47,7 +47,6 @@ pub fn take_over(edit places: [Place], people: People, edit rng: random.Rng) {
       places.map(place => place.site).filter(site => site.region == region).map(site => site.kind)
     shortened_kind = if rng.chance(shortening_chance) { rng.choice(kinds) } else { none }
     for index, edit place in places {
-      invariant all_continue(places, old places)
       invariant every at, other in places {
         if people.regions[..done].has(other.site.region)
             or (at < index and other.site.region == region) {

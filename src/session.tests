@@ -67,3 +67,20 @@ test "there's no guide until settlers have come" {
   tour = game.answer("guide")
   expect game.history.places.all(place => tour.contains(place.title()))
 }
+
+test "the player is told of each namesake that a naming makes, once" {
+  var game = Session.new(7)
+  _ = game.answer("name Haven")
+  expect game.answer("name haven").starts_with("""
+    You write it on the map: Haven.
+
+    1.  Haven is also the name of no. 2, so this one becomes North Haven, because
+        it lies farther north.
+
+    2.  Haven is also the name of no. 1, so this one becomes South Haven, because
+        it lies farther south.
+
+    3.
+    """)
+  expect game.answer("name Haven").starts_with("You write it on the map: Haven.\n\n4. ")
+}

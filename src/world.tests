@@ -102,7 +102,9 @@ test "newcomers learn the languages of the districts that they settle, and no ot
   games.play(seed, namings, waves, check_arrival)
 }
 
-test "that holds of a long history too" { games.play(1, [], Calling.all.repeat(8), check_arrival) }
+test "newcomers still learn the right languages after many waves" {
+  games.play(1, [], Calling.all.repeat(8), check_arrival)
+}
 
 test "traders understand most, then farmers, pilgrims and raiders" {
   seed = each(1, 2)
@@ -125,3 +127,35 @@ test "a wave never takes an earlier one's name, even with the same accent and th
   history.settle(none)
   expect history.settlers[0].language.name != history.settlers[1].language.name
 }
+
+// What a wave does with a name depends on how much they understand of it, once it's been cut short.
+fn check_choices(move: Move) {
+  people = move.people else return
+  for at, place in move.after.places {
+    events =
+      move.events(at).filter(event => event.step.change is not :shortened(_) | :distinguished(..))
+    first = events.first() else continue
+    known = first.found.parts.filter(
+      part => not part.is_fossil and people.learned.has((part.language, part.meaning))
+    )
+    is_understood = known.size == first.found.parts.size
+    expect match events.map(event => event.step.change) {
+      [:translated] => is_understood
+      [:borrowed] => true
+      [:borrowed, :mistaken] => not is_understood
+      [:borrowed, :extended(_)] =>
+        not is_understood and not known.any(part => part.meaning == place.site.kind.name)
+      else => false
+    }
+  }
+}
+
+test "settlers only mistake or add to what they don't understand" (
+  seed: Int,
+  namings: Namings,
+  waves: Waves,
+) {
+  games.play(seed, namings, waves, check_choices)
+}
+
+test "settlers choose that way in the sample games too" { games.play_samples(check_choices) }

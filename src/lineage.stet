@@ -49,6 +49,7 @@ pub type Lineage { pub readonly origin: Naming, pub readonly steps: List<Step> }
     step.follows(if at == 0 { @origin.name } else { @steps[at - 1].name })
   }
 
+  // Nothing that was recorded is changed or lost.
   claim every method { @continues(old self) }
 
 pub spec fn Lineage.continues(self, earlier: Lineage) -> Bool {

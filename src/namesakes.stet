@@ -16,98 +16,6 @@ pub spec fn are_all_apart(places: [Place]) -> Bool {
   }
 }
 
-// Every distinguishing word on record is true of its place, beside each rival that the record
-// gives.
-pub spec fn are_all_true(places: [Place]) -> Bool {
-  every place in places {
-    every step in place.steps() { is_true_step(step, place.site, places) }
-  }
-}
-
-// The rivals are other sites in the district, and the word isn't true of any of them as well.
-pub spec fn is_true_step(step: Step, site: Site, places: [Place]) -> Bool {
-  :distinguished(distinction, rivals) = step.change else return true
-  rivals.size > 0 and every number in rivals {
-    1 <= number <= places.size
-      and places[number - 1].site.region == site.region
-      and distinctions.word_fits(distinction.word(), site, places[number - 1].site)
-      and not distinctions.word_fits(distinction.word(), places[number - 1].site, site)
-  }
-}
-
-// Some other place has the same name as `places[at]`, and is in the same district.
-pub spec fn has_namesake(places: [Place], at: Int) -> Bool {
-  0 <= at < places.size
-    and any other in 0..places.size { other != at and are_namesakes(places[at], places[other]) }
-}
-
-// The first thing to happen to the place since `earlier` is that it gained a distinguishing word.
-pub spec fn gained_a_word(place: Place, earlier: Place) -> Bool {
-  known = earlier.steps().size
-  place.steps().size > known and place.steps()[known].change is :distinguished(..)
-}
-
-// The step gives `places[at]` a word that's true of it beside each of its namesakes, and lists
-// just those as its rivals.
-spec fn tells_apart(step: Step, places: [Place], at: Int) -> Bool {
-  :distinguished(distinction, rivals) = step.change else return false
-  if not 0 <= at < places.size { return false }
-  place = places[at]
-  (every other in 0..places.size {
-    if other != at and are_namesakes(place, places[other]) {
-      distinctions.word_fits(distinction.word(), place.site, places[other].site)
-        and rivals.has(places[other].site.number)
-    }
-  })
-    and every number in rivals {
-      any other in 0..places.size {
-        other != at and are_namesakes(place, places[other]) and places[other].site.number == number
-      }
-    }
-}
-
-// These are the sites of all the namesakes of `places[at]`, and no others.
-spec fn are_rivals(rivals: [Site], places: [Place], at: Int) -> Bool {
-  0 <= at < places.size
-    and (every other in 0..places.size {
-      if other != at and are_namesakes(places[at], places[other]) { rivals.has(places[other].site) }
-    })
-    and every rival in rivals {
-      any other in 0..places.size {
-        other != at and are_namesakes(places[at], places[other]) and places[other].site == rival
-      }
-    }
-}
-
-// `place` is `earlier[at]` with one more step, which tells it apart in this language.
-spec fn is_told_apart(place: Place, earlier: [Place], at: Int, language: Str) -> Bool {
-  if not 0 <= at < earlier.size { return false }
-  known = earlier[at].steps().size
-  place.steps().size == known + 1
-    and place.steps()[known].by == language
-    and tells_apart(place.steps()[known], earlier, at)
-}
-
-// All that has happened to `earlier[at]` is that it gained words of this language, and not even
-// that unless its district had namesakes.
-pub spec fn only_gained_words(place: Place, earlier: [Place], at: Int, language: Str) -> Bool {
-  if not 0 <= at < earlier.size { return false }
-  was = earlier[at]
-  place == was
-    or (had_namesakes(earlier, was.site.region)
-      and was.lineage is not none
-      and (not was.is_in(language) or place.is_in(language))
-      and every step in was.steps().size..place.steps().size {
-        place.steps()[step].by == language and place.steps()[step].change is :distinguished(..)
-      })
-}
-
-pub spec fn had_namesakes(places: [Place], region: Region) -> Bool {
-  any at in 0..places.size {
-    places[at].site.region == region and has_namesake(places, at)
-  }
-}
-
 // One round is nearly always enough. Another follows only if a place's ground gave it a name that a
 // neighbour already had, and since no two neighbours share a ground, that can't go on.
 pub fn tell_apart(edit places: [Place], language: Language) {
@@ -130,6 +38,7 @@ pub fn tell_apart(edit places: [Place], language: Language) {
       places[at] == (old places)[at] or gained_a_word(places[at], (old places)[at])
     }
 
+    // Namesakes change together, so none is left behind with the bare name.
     invariant every a in 0..places.size {
       every b in 0..places.size {
         if are_namesakes((old places)[a], (old places)[b]) and places[a] == (old places)[a] {
@@ -217,4 +126,96 @@ fn is_usable(word: Part, place: Place, places: [Place]) -> Bool {
   longer = name.qualified(word)
   not name.has_meaning(word.meaning)
     and not places.any(other => other.site.region == place.site.region and other.is_called(longer))
+}
+
+// Every distinguishing word on record is true of its place, beside each rival that the record
+// gives.
+pub spec fn are_all_true(places: [Place]) -> Bool {
+  every place in places {
+    every step in place.steps() { is_true_step(step, place.site, places) }
+  }
+}
+
+// The rivals are other sites in the district, and the word isn't true of any of them as well.
+spec fn is_true_step(step: Step, site: Site, places: [Place]) -> Bool {
+  :distinguished(distinction, rivals) = step.change else return true
+  rivals.size > 0 and every number in rivals {
+    1 <= number <= places.size
+      and places[number - 1].site.region == site.region
+      and distinctions.word_fits(distinction.word(), site, places[number - 1].site)
+      and not distinctions.word_fits(distinction.word(), places[number - 1].site, site)
+  }
+}
+
+// Some other place has the same name as `places[at]`, and is in the same district.
+pub spec fn has_namesake(places: [Place], at: Int) -> Bool {
+  0 <= at < places.size
+    and any other in 0..places.size { other != at and are_namesakes(places[at], places[other]) }
+}
+
+// The first thing to happen to the place since `earlier` is that it gained a distinguishing word.
+pub spec fn gained_a_word(place: Place, earlier: Place) -> Bool {
+  known = earlier.steps().size
+  place.steps().size > known and place.steps()[known].change is :distinguished(..)
+}
+
+// The step gives `places[at]` a word that's true of it beside each of its namesakes, and lists
+// just those as its rivals.
+spec fn tells_apart(step: Step, places: [Place], at: Int) -> Bool {
+  :distinguished(distinction, rivals) = step.change else return false
+  if not 0 <= at < places.size { return false }
+  place = places[at]
+  (every other in 0..places.size {
+    if other != at and are_namesakes(place, places[other]) {
+      distinctions.word_fits(distinction.word(), place.site, places[other].site)
+        and rivals.has(places[other].site.number)
+    }
+  })
+    and every number in rivals {
+      any other in 0..places.size {
+        other != at and are_namesakes(place, places[other]) and places[other].site.number == number
+      }
+    }
+}
+
+// These are the sites of all the namesakes of `places[at]`, and no others.
+spec fn are_rivals(rivals: [Site], places: [Place], at: Int) -> Bool {
+  0 <= at < places.size
+    and (every other in 0..places.size {
+      if other != at and are_namesakes(places[at], places[other]) { rivals.has(places[other].site) }
+    })
+    and every rival in rivals {
+      any other in 0..places.size {
+        other != at and are_namesakes(places[at], places[other]) and places[other].site == rival
+      }
+    }
+}
+
+// `place` is `earlier[at]` with one more step, which tells it apart in this language.
+spec fn is_told_apart(place: Place, earlier: [Place], at: Int, language: Str) -> Bool {
+  if not 0 <= at < earlier.size { return false }
+  known = earlier[at].steps().size
+  place.steps().size == known + 1
+    and place.steps()[known].by == language
+    and tells_apart(place.steps()[known], earlier, at)
+}
+
+// All that has happened to `earlier[at]` is that it gained words of this language, and not even
+// that unless its district had namesakes.
+pub spec fn only_gained_words(place: Place, earlier: [Place], at: Int, language: Str) -> Bool {
+  if not 0 <= at < earlier.size { return false }
+  was = earlier[at]
+  place == was
+    or (had_namesakes(earlier, was.site.region)
+      and was.lineage is not none
+      and (not was.is_in(language) or place.is_in(language))
+      and every step in was.steps().size..place.steps().size {
+        place.steps()[step].by == language and place.steps()[step].change is :distinguished(..)
+      })
+}
+
+pub spec fn had_namesakes(places: [Place], region: Region) -> Bool {
+  any at in 0..places.size {
+    places[at].site.region == region and has_namesake(places, at)
+  }
 }

@@ -29,6 +29,7 @@ pub type World {
 }
   // No two places in a district have the same name.
   claim namesakes.are_all_apart(@places)
+  // A place's number finds it, and its ground tells it from its neighbours.
   claim are_distinct(@places)
   // A distinguishing word is true of the place that gained it, and not of its rivals.
   claim namesakes.are_all_true(@places)
@@ -83,8 +84,7 @@ pub fn World.settle(edit self, calling: Calling?) {
   claim @settlers.size == old @settlers.size + 1
   claim identical(@settlers[..@settlers.size - 1], (old @settlers)[..])
 
-  // The record credits this wave with all that it did, which is something to every name that it
-  // met.
+  // Every name in their districts gains a step, no other does, and the record credits it to them.
   claim every at, place in @places {
     newcomers = @settlers[@settlers.size - 1]
     known = (old @places)[at].steps().size
@@ -96,6 +96,12 @@ pub fn World.settle(edit self, calling: Calling?) {
 
   people = @next_people(calling)
   settling.take_over(edit @places, people, edit @rng)
+
+  // A district that they left alone has no namesakes, so it gains no words of theirs.
+  prove every region: Region {
+    if namesakes.had_namesakes(@places, region) { people.regions.has(region) }
+  }
+
   namesakes.tell_apart(edit @places, people.language)
   @settlers.push(people)
 }

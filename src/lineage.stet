@@ -71,10 +71,15 @@ pub spec fn Lineage.is_work_of(self, people: People, earlier: Lineage) -> Bool {
 pub fn Lineage.new(take origin: Naming) -> Lineage { Lineage { origin, steps: [] } }
 
 // The name that the place has now.
-pub fn Lineage.name(self) -> Name { @name_before(@steps.size) }
+pub fn Lineage.name(self) -> Name {
+  claim result == if @steps.last() is some(latest) { latest.name } else { @origin.name }
+
+  @name_before(@steps.size)
+}
 
 pub fn Lineage.name_before(self, step: Int) -> Name {
   require 0 <= step <= @steps.size
+  claim result == if @steps[..step].last() is some(previous) { previous.name } else { @origin.name }
 
   if step == 0 { @origin.name } else { @steps[step - 1].name }
 }

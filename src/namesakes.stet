@@ -7,6 +7,13 @@ import ./names { Part }
 import ./places { Place, all_continue, are_distinct }
 
 pub fn are_namesakes(a: Place, b: Place) -> Bool {
+  // The other claims rest on this function, so a slip in it would leave them all true.
+  claim result
+    == (a.lineage is some(one)
+      and b.lineage is some(other)
+      and one.name().letters() == other.name().letters()
+      and a.site.region == b.site.region)
+
   a.site.region == b.site.region and a.name() is some(name) and b.is_called(name)
 }
 

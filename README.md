@@ -59,19 +59,50 @@ That ends with:
         'hill'). It says 'hill' 3 times.
 
 ## What's proved
-- Once a naming or a wave is over, no two places in a district have the same name. That the telling
-  apart always finishes, that each namesake gains a word, and the comparing of two names' letters
-  are only tested.
-- No naming or wave changes or loses a place's original naming, or any step recorded since. The
-  present name is stored nowhere else: it's the result of the last step.
-- Settlers translate a name only if they have learned every part of it, and none of it is a borrowed
-  sound. The translation has the same meanings, part for part, in their own language.
-- A distinguishing word is chosen only if it passes its test, such as standing higher than every
-  rival, and no comparison can fit two rivals both. That the test is given the right places, and
-  that each word has the right test, are only tested.
+The numbers are those of the rules in NOTES.md. The proofs are about the record of a history, and
+the commands that return. What's printed from that record is only tested.
+
+1. No command changes or loses a place's original naming, or any step recorded since. The present
+   name is the result of the last step, and each step's name comes from the name before it:
+   - A borrowing has only parts of the old name, none of them understood any more. How they then
+     sound, and that they keep their order, are only tested.
+   - A mistake has one or two words of the settlers' language, which mean something other than the
+     parts that they replace, and sound like them within the program's own limit. It may keep the
+     last part. The measure of likeness is only tested.
+   - A name that's lengthened or told apart gains one word and keeps the rest, and one that's cut
+     short keeps one of its parts.
+
+   A wave adds a step to every name in the districts that it settles, and to no other, and each of
+   those steps is credited to it. That no two waves have the same name is only tested.
+2. Every translation was made by a wave that had learned each part of the name, none of it a
+   borrowed sound, and has the same meanings, part for part. A wave has learned words only from the
+   languages of the districts that it settles, which are those of their latest settlers, or English
+   before any. All that's understood of a name is in its district's language. That settlers do
+   learn and translate, and that a word is spelled as their language spells it, are only tested.
+3. Once a naming or a wave is over, no two places in a district have the same name. When places are
+   told apart, every one that has a namesake gains a word. That the telling apart always finishes,
+   and which letters of a name count in the comparing, are only tested.
+4. A distinguishing word is judged against all the places in the district that have the name at that
+   moment, and the record lists just those, of which there's at least one. The word is true of the
+   place beside each of them, and isn't true of them. Each word has the test that a reader would
+   expect, and the reason that goes with it, as 'upper' has "it stands higher". That the map and the
+   scenes show the same measures is only tested.
+5. The guide and the gazetteer are only tested.
+6. A command that's refused changes nothing, and none but `name`, `survey` and `settle` changes the
+   history or its random numbers. The compiler checks that a game can't read the clock, a file or
+   anything else but its seed and its commands.
 
 ## What's only tested
-Generated games are checked step by step against the rules in NOTES.md (src/rules.tests). Tests also
-cover how names are borrowed, mistaken and lengthened, that the guide knows nothing of a name's
-past, that the gazetteer prints every step, and that looking never changes a history. Indexes and
-arithmetic that the compiler can't prove safe are checked at run time.
+Tests watch generated and fixed games, move by move (src/games.tests):
+- The record is checked against rules 1 to 4, and each wave's choices against what it had learned.
+- Every word of the gazetteer, and of the reports of waves and namesakes, is compared with what a
+  witness of those moves would say, including the years, the reasons and the counts.
+- The guide names the locals' language, gives the meaning that they hear, and knows nothing of what
+  a borrowed part once meant.
+
+Other tests cover how names are read, borrowed and mistaken, the example above, and a very long name
+and history in the built program.
+
+Indexes and arithmetic that the compiler can't prove safe are checked at run time. So is it that a
+place is named only once, that nobody settles until all are named, and that a language has each word
+that's asked of it.

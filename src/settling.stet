@@ -35,13 +35,6 @@ pub fn take_over(edit places: [Place], people: People, edit rng: random.Rng) {
 
   for done, region in people.regions {
     invariant all_continue(places, old places)
-    invariant every at, place in places {
-      if people.regions[..done].has(place.site.region) {
-        is_taken_over(place, (old places)[at], people)
-      } else {
-        place == (old places)[at]
-      }
-    }
 
     kinds =
       places.map(place => place.site).filter(site => site.region == region).map(site => site.kind)

@@ -84,3 +84,8 @@ test "the player is told of each namesake that a naming makes, once" {
     """)
   expect game.answer("name Haven").starts_with("You write it on the map: Haven.\n\n4. ")
 }
+
+test "a suggestion's letter still picks it with a full stop after it" {
+  var game = Session.new(7)
+  expect game.answer("name b.").starts_with("You write it on the map: Bottle Landing.")
+}

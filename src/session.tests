@@ -89,3 +89,27 @@ test "a suggestion's letter still picks it with a full stop after it" {
   var game = Session.new(7)
   expect game.answer("name b.").starts_with("You write it on the map: Bottle Landing.")
 }
+
+// What the first place is called after this command, and "(no name yet)" if it was refused.
+fn title_after(line: Str) -> Text {
+  var game = Session.new(7)
+  _ = game.answer(line)
+  game.history.places[0].title()
+}
+
+test "no mark beside a suggestion's letter makes it a name of its own" {
+  (letter, suggestion) =
+    each(("a", "Letter Landing"), ("B", "Bottle Landing"), ("c", "Late Letter Landing"))
+  for code in 0x20..0x400 {
+    mark = Char.of(u32(code)) else panic("these are all characters")
+    for typed in ["{letter}{mark}", "{mark}{letter}", "{mark}{letter}{mark}"] {
+      name = names.parse(typed) catch _ { continue }
+      if name.letters().size == 1 { expect title_after("name {typed}") == suggestion }
+    }
+  }
+}
+
+test "a name that only begins with a suggestion's letter is the player's own" {
+  own = each("A Letter Landing", "B Flat", "Ab", "D")
+  expect title_after("name {own}") == own
+}

@@ -22,7 +22,8 @@
 ## Other rules
 - A place is named once, exactly as typed, with no "Hill" added. A name is in the letters a to z.
   Accents and punctuation are dropped, apostrophes are kept, and anything else is refused.
-- `name a`, `name b` and `name c` always pick a suggestion, so no place can be called just "A".
+- `name a`, `name b` and `name c` always pick a suggestion, even with punctuation, as in `name b.`,
+  so no place can be called just "A".
 - Namesakes are told apart as soon as they arise. A third place may later take the bare name.
 - A place that's neither the highest, the largest nor the farthest in any useful way among its
   namesakes is told apart by its ground, as in "Red Hill".

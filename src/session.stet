@@ -127,10 +127,11 @@ fn Session.name_here(edit self, typed: Str) -> Text {
     fail refusal("This is already {place.title()}, and a place is named only once.")
   }
 
-  name = if reports.idea_letters.find(typed.lower_ascii()) is some(pick) {
+  own = names.parse(typed) catch problem { fail refusal(problem.reason) }
+  name = if reports.idea_letters.find(own.letters()) is some(pick) {
     place.ideas()[pick]
   } else {
-    names.parse(typed) catch problem { fail refusal(problem.reason) }
+    own
   }
 
   before = @history.places

@@ -14,3 +14,24 @@ test "a name is written in its language's order, with its fossils run together" 
   name.style = Style { is_head_first: true, is_hyphenated: true }
   expect name.written() == "Hill-Hillgoat-Upper" and name.letters() == "hillhillgoatupper"
 }
+
+// The apostrophes in these belong to their words, even at the start or the end of the name.
+table Sample | text: Str {
+  plain      | "Goat Hill"
+  possessive | "Mabel's Creek"
+  plural     | "Creek of the Sailors'"
+  clipped    | "'twixt the Hills"
+  both_ends  | "Rock 'n' Roll"
+}
+
+test "a name keeps its own apostrophes" {
+  text = each(Sample.all).text
+  expect parse(text).written() == text
+}
+
+test "a name is the same in quotation marks, wherever its full stop is" {
+  text = each(Sample.all).text
+  (open, close) = each(("'", "'"), ("\"", "\""), ("’", "’"))
+  quoted = each("{open}{text}{close}", "{open}{text}.{close}", " {open}{text}{close}. ")
+  expect parse(quoted) == parse(text)
+}

@@ -21,7 +21,8 @@
 
 ## Other rules
 - A place is named once, exactly as typed, with no "Hill" added. A name is in the letters a to z.
-  Accents and punctuation are dropped, apostrophes are kept, and anything else is refused.
+  Accents and punctuation are dropped, apostrophes are kept, and anything else is refused. A pair of
+  apostrophes round a whole name are taken for quotation marks, and dropped.
 - `name a`, `name b` and `name c` always pick a suggestion, even with punctuation, as in `name b.`,
   so no place can be called just "A".
 - Namesakes are told apart as soon as they arise. A third place may later take the bare name.

@@ -53,9 +53,14 @@ pub fn parse(typed: Str) -> Name {
     fail Unsayable.strange_marks
   }
 
-  words = plain.split_in(separators).filter(word => word.bytes.any(b => b.is_letter()))
+  words = unquoted(plain).split_in(separators).filter(word => word.bytes.any(b => b.is_letter()))
   if words.is_empty() { fail Unsayable.no_letters }
   Name { parts: words.map(english) }
+}
+
+// A pair of apostrophes round a whole name are really quotation marks.
+fn unquoted(text: Str) -> Str {
+  text.trim_chars(separators).strip_prefix("'")?.strip_suffix("'") else text
 }
 
 pub fn english(word: Str) -> Part {

@@ -35,7 +35,29 @@ test "a name keeps its own apostrophes" {
 
 test "a name is the same in quotation marks, wherever its full stop is" {
   text = each(Sample.all).text
-  (open, close) = each(("'", "'"), ("\"", "\""), ("’", "’"))
+  (open, close) = each(("'", "'"), ("\"", "\""), ("’", "’"), ("‘", "’"), ("“", "”"), ("«", "»"))
   quoted = each("{open}{text}{close}", "{open}{text}.{close}", " {open}{text}{close}. ")
   expect parse(quoted) == parse(text)
+}
+
+// Between them, these have every mark on a keyboard, and those that a word processor puts in.
+const punctuation = `!"()*,-./:;?[\]_{}¡¿«»‹›„“”‐‑–—…·•`
+const apostrophes = "'‘’"
+const signs = "#$%&+<=>@^`|~£€°×"
+
+test "every mark is dropped as punctuation, kept as an apostrophe or refused as a sign" {
+  for mark in punctuation.chars {
+    expect parse("{mark}Goat{mark}Hill {mark}") == parse("Goat Hill")
+    expect parse("{mark}") fails Unsayable.no_letters
+  }
+
+  for mark in apostrophes.chars { expect parse("Goat{mark}s Hill").written() == "Goat's Hill" }
+  for mark in signs.chars {
+    expect parse("Goat {mark} Hill") fails Unsayable.strange_marks
+  }
+
+  for byte in u8('!')..=u8('~') {
+    is_listed = [punctuation, apostrophes, signs].any(marks => marks.bytes.has(byte))
+    expect is_listed or byte.is_letter() or byte.is_digit()
+  }
 }

@@ -20,11 +20,12 @@
 6. The same seed and the same commands give the same history, and looking never changes it.
 
 ## Other rules
-- A place is named once, exactly as typed, with no "Hill" added. A name is in the letters a to z.
-  Accents and punctuation are dropped, apostrophes are kept, and anything else is refused. A pair of
-  apostrophes round a whole name are taken for quotation marks, and dropped.
-- `name a`, `name b` and `name c` always pick a suggestion, even with punctuation, as in `name b.`,
-  so no place can be called just "A".
+- A place is named once, in the words typed, with capitals but no "Hill" added. A name is in the
+  letters a to z. Accents are dropped, punctuation counts as a space, and apostrophes are kept.
+  Anything else is refused, including digits and signs such as &.
+- A pair of apostrophes round a whole name are taken for quotation marks, and dropped.
+- `name a`, `name b` and `name c` always pick a suggestion, even with punctuation, as in `name b)`,
+  so no place can be called just "A". A suggestion's whole line, with its letter, picks it too.
 - Namesakes are told apart as soon as they arise. A third place may later take the bare name.
 - A place that's neither the highest, the largest nor the farthest in any useful way among its
   namesakes is told apart by its ground, as in "Red Hill".

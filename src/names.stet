@@ -37,31 +37,33 @@ pub table Unsayable | reason: Str {
   strange_marks     | "Spell it out in the letters a to z, so that the settlers can try to say it."
 }
 
-const separators = ascii_set(" \t-,.!?\"")
-
 // Reads a name as the player typed it. Accents and punctuation are dropped, but not apostrophes.
 pub fn parse(typed: Str) -> Name {
   claim if succeeds { result.is_in(english_name) }
 
   var plain = ""
-  for c in unicode.nfd(typed).replace("’", "'").chars {
-    is_accent = 0x300 <= Int(c) <= 0x36f
-    if not is_accent { plain.push_char(c) }
+  for c in unicode.nfd(typed).chars {
+    match c {
+      'a'..='z' | 'A'..='Z' => plain.push_char(c)
+      '\'' | '‘' | '’' => plain.push('\'')
+      '\u{300}'..='\u{36f}' => {}  // These are the accents.
+      else => if is_separator(c) { plain.push(' ') } else { fail Unsayable.strange_marks }
+    }
   }
 
-  if not plain.bytes.all(b => b.is_letter() or b == '\'' or separators.has(b)) {
-    fail Unsayable.strange_marks
-  }
-
-  words = unquoted(plain).split_in(separators).filter(word => word.bytes.any(b => b.is_letter()))
+  words = unquoted(plain).words().filter(word => word.bytes.any(b => b.is_letter()))
   if words.is_empty() { fail Unsayable.no_letters }
   Name { parts: words.map(english) }
 }
 
-// A pair of apostrophes round a whole name are really quotation marks.
-fn unquoted(text: Str) -> Str {
-  text.trim_chars(separators).strip_prefix("'")?.strip_suffix("'") else text
+// Unicode counts a few signs as punctuation, but they stand for words, which mustn't be dropped.
+fn is_separator(c: Char) -> Bool {
+  is_punctuation = unicode.category(c).label.starts_with("P") and c is not '#' | '%' | '&' | '@'
+  is_punctuation or c is ' ' | '\t'
 }
+
+// A pair of apostrophes round a whole name are really quotation marks.
+fn unquoted(text: Str) -> Str { text.trim().strip_prefix("'")?.strip_suffix("'") else text }
 
 pub fn english(word: Str) -> Part {
   Part {

@@ -2,7 +2,7 @@
 import ./chart
 import ./gazetteer
 import ./guide
-import ./names
+import ./names { Name }
 import ./peoples { Calling }
 import ./places { Place, all_continue }
 import ./prose { wrap }
@@ -127,18 +127,23 @@ fn Session.name_here(edit self, typed: Str) -> Text {
     fail refusal("This is already {place.title()}, and a place is named only once.")
   }
 
-  own = names.parse(typed) catch problem { fail refusal(problem.reason) }
-  name = if reports.idea_letters.find(own.letters()) is some(pick) {
-    place.ideas()[pick]
-  } else {
-    own
-  }
-
+  name = name_meant(place, typed) catch problem { fail refusal(problem.reason) }
   before = @history.places
   @history.name_place(@here, name)
   written = wrap("You write it on the map: {name.written()}.")
   paragraphs = [written] + reports.new_distinctions(before, @history.places) + [@move_on()]
   paragraphs.join("\n\n")
+}
+
+// A suggestion is picked by its letter, or by its whole line. Anything else is the player's own.
+fn name_meant(place: Place, typed: Str) -> Name {
+  own = names.parse(typed)
+  for at, idea in place.ideas() {
+    is_copied = typed.equals_no_case_ascii(reports.offer(at, idea))
+    if is_copied or own.letters() == reports.idea_letters[at] { return idea }
+  }
+
+  own
 }
 
 // Walks to the next place that needs a name, if there is one.

@@ -109,6 +109,8 @@ test "no mark beside a suggestion's letter makes it a name of its own" {
   }
 }
 
+expect title_after(each("name b)", "name (b)", "name b) Bottle Landing")) == "Bottle Landing"
+
 test "a name that only begins with a suggestion's letter is the player's own" {
   own = each("A Letter Landing", "B Flat", "Ab", "D")
   expect title_after("name {own}") == own

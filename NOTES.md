@@ -1,10 +1,16 @@
 # Notes
 
 ## Open questions
+- May settlers cut a name down to its word for hill without understanding that word? We say yes,
+  even if it's buried in a borrowed name that nobody can explain. They may then translate what's
+  left, so "Mabel's Hill" can become their "Hill" though they never understood "Mabel's".
+- Should a borrowed name be kept from spelling an English slur or obscenity? We only keep a few out
+  of the words that settlers coin. Borrowing can still make one, as in "Kuntun" on island 865.
 - May settlers translate the half of a name that they understand? We say no: they translate all of
   a name or none of it.
 - What makes "Upper" or "North" true of a place? We compare it with the places that shared its name
-  when it gained the word, and not with the whole island.
+  when it gained the word, and not with the whole island. So a Haven that's named later may lie
+  north of North Haven.
 - Are "Black Bird Hill" and "Blackbird Hill" the same name? We say yes: capitals, spaces, hyphens
   and apostrophes don't tell two names apart.
 
@@ -27,6 +33,10 @@
 - `name a`, `name b` and `name c` always pick a suggestion, even with punctuation, as in `name b)`,
   so no place can be called just "A". A suggestion's whole line, with its letter, picks it too.
 - Namesakes are told apart as soon as they arise. A third place may later take the bare name.
+- `survey` tells namesakes apart too, including the player's own names, but lists only the results.
+  The gazetteer has the reasons.
+- If places in different districts have the same name, `guide` and `gazetteer` give them all, and
+  `walk` goes to the one with the lowest number.
 - A place that's neither the highest, the largest nor the farthest in any useful way among its
   namesakes is told apart by its ground, as in "Red Hill".
 - Settlers can learn any word that the player used, except one with an apostrophe, such as

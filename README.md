@@ -67,18 +67,19 @@ the commands that return. What's printed from that record is only tested.
    - A borrowing has only parts of the old name, none of them understood any more. How they then
      sound, and that they keep their order, are only tested.
    - A mistake has one or two words of the settlers' language, which mean something other than the
-     parts that they replace, and sound like them within the program's own limit. It may keep the
-     last part. The measure of likeness is only tested.
+     parts that they replace, and sound like them within the program's own limit. It may keep one
+     part as it was. The measure of likeness is only tested.
    - A name that's lengthened or told apart gains one word and keeps the rest, and one that's cut
      short keeps one of its parts.
 
    A wave adds a step to every name in the districts that it settles, and to no other, and each of
    those steps is credited to it. That no two waves have the same name is only tested.
 2. Every translation was made by a wave that had learned each part of the name, none of it a
-   borrowed sound, and has the same meanings, part for part. A wave has learned words only from the
-   languages of the districts that it settles, which are those of their latest settlers, or English
-   before any. All that's understood of a name is in its district's language. That settlers do
-   learn and translate, and that a word is spelled as their language spells it, are only tested.
+   borrowed sound, and has the same meanings, part for part. They may have cut the name short first,
+   which takes no understanding. A wave has learned words only from the languages of the districts
+   that it settles, which are those of their latest settlers, or English before any. All that's
+   understood of a name is in its district's language. That settlers do learn and translate, and
+   that a word is spelled as their language spells it, are only tested.
 3. Once a naming or a wave is over, no two places in a district have the same name. When places are
    told apart, every one that has a namesake gains a word. That the telling apart always finishes,
    and which letters of a name count in the comparing, are only tested.

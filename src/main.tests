@@ -63,3 +63,71 @@ test "the example in README.md goes as it says" with scenarios {
       """)
   })
 }
+
+// Plays a game, and returns what the last of its commands prints.
+fn last_reply(seed: Int, input: Str) -> Text {
+  var transcript = ""
+  with_tool(() => {
+    run = run_command("--seed {seed}", input: input)
+    expect run.exit_code == 0
+    transcript = run.stdout
+  })
+
+  command = input.lines().last() else panic("there's a command")
+  reply = transcript.cut_text("\n> {command}\n").1 else panic("no reply: {transcript}")
+  reply.trim_end()
+}
+
+test "settlers who don't know the word for hill deal with the name whole" with scenarios {
+  expect last_reply(3, "survey\nsettle\ngazetteer 12\n") == """
+    12. Nene Fatohila, a hill in the East End
+        Year 1     Sleepy Doctor Hill. From the dredgers' log: "The doctor lies
+                   down for a moment, and wakes to find the moon up and everyone
+                   gone."
+        Year 94    Fatohila. The Uti don't know the English for 'sleepy' and
+                   'hill', and keep the sound.
+                   Nene Fatohila. The Uti add their own nene 'hill', to a name
+                   that says so already.
+        In all: nene (Uti 'hill') + fa (English 'sleepy') + to (English 'doctor')
+        + hila (English 'hill'). It says 'hill' twice.
+    """
+}
+
+test "settlers don't cut a word out of a borrowed sound" with scenarios {
+  expect last_reply(55, "survey\nsettle\nsettle\ngazetteer 5\n") == """
+    5.  Palikali, a creek in the West End
+        Year 1     Priest Creek. From the dredgers' log: "The priest blesses a
+                   plank as the first bridge, and falls off it."
+        Year 186   Barizkari. The Tinshun don't know the English for 'priest' and
+                   'creek', and keep the sound.
+        Year 316   Palikali. The Hake find nobody who can explain it, and keep the
+                   sound.
+        In all: pali (English 'priest') + kali (English 'creek').
+    """
+}
+
+test "settlers needn't understand what they drop" with scenarios {
+  expect last_reply(223, "walk 4\nname Mabel's Hill\nsurvey\nsettle traders\ngazetteer 4\n") == """
+    4.  Rung Men, a hill in the West End
+        Year 1     Mabel's Hill. From the dredgers' log: "Two brothers measure the
+                   summit, differ by an inch, and stop speaking."
+        Year 88    Hill. The Gerse keep only the part that means 'hill'.
+                   Rung. The Gerse know the English for 'hill', and translate it.
+                   Rung Men. It has the same name as no. 5. The Gerse add 'lower',
+                   because it lies lower.
+        In all: rung (Gerse 'hill') + men (Gerse 'lower').
+    """
+}
+
+test "settlers may borrow the word that they cut a name down to" with scenarios {
+  expect last_reply(6, "survey\nsettle traders\ngazetteer 2\n") == """
+    2.  Korik Chiv, a creek in the West End
+        Year 1     Otter Creek. From the dredgers' log: "An otter eats a fish at
+                   you, slowly, without once looking away."
+        Year 177   Creek. The Moshe keep only the part that means 'creek'.
+                   Korik. The Moshe understand it, but like the sound.
+                   Korik Chiv. It has the same name as no. 3. The Moshe add
+                   'little', because it is smaller.
+        In all: korik (English 'creek') + chiv (Moshe 'little').
+    """
+}

@@ -56,12 +56,13 @@ pub spec fn Lineage.continues(self, earlier: Lineage) -> Bool {
   @origin == earlier.origin and @steps.starts_with(earlier.steps)
 }
 
-// These people made every step since `earlier`, and had learned all of any name that they
-// translated.
+// These people made every step since `earlier`. They had learned all of any name that they
+// translated, and any word that they cut a name down to.
 pub spec fn Lineage.is_work_of(self, people: People, earlier: Lineage) -> Bool {
   @continues(earlier) and every at in earlier.steps.size..@steps.size {
     @steps[at].by == people.language.name and match @steps[at].change {
       :translated => people.has_learned(@name_before(at))
+      :shortened(_) => people.has_learned(@steps[at].name)
       :distinguished(..) => false
       else => true
     }

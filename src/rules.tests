@@ -101,7 +101,12 @@ fn check_step(history: World, place: Place, before: Name, step: Step) {
       check_mistake(before, step.name, people else panic("only settlers mistake"))
     }
     :extended(_) => expect meanings == meanings_before + [place.site.kind.name]
-    :shortened(_) => expect meanings == [place.site.kind.name] and meanings_before.has(meanings[0])
+    :shortened(_) => {
+      settlers = people else panic("only settlers cut a name short")
+      kept = step.name.parts[0]
+      expect meanings == [place.site.kind.name] and before.parts.has(kept)
+      expect not kept.is_fossil and settlers.learned.has((kept.language, kept.meaning))
+    }
     :distinguished(_, rivals) => {
       expect step.name.parts[1..] == before.parts and not rivals.is_empty()
       for number in rivals {

@@ -35,7 +35,8 @@ pub type World {
   claim namesakes.are_all_true(@places)
   // No wave knows a word that it couldn't have heard from the locals.
   claim every wave, people in @settlers { could_have_learned(people, @settlers[..wave]) }
-  // Every translation was made by a wave that had learned each part of the name.
+  // A wave had learned each part of any name that it translated, and any word that it cut one down
+  // to.
   claim every place in @places { was_understood(place, @settlers) }
   // Whatever is understood of a name is in the language of its district's latest settlers.
   claim every place in @places { place.is_in(local_language(@settlers, place.site.region)) }
@@ -161,12 +162,16 @@ spec fn local_language(settlers: [People], region: Region) -> Str {
 spec fn was_understood(place: Place, settlers: [People]) -> Bool {
   record = place.lineage else return true
   every at, step in record.steps {
-    if step.change is :translated {
-      any people in settlers {
-        people.language.name == step.by and people.has_learned(record.name_before(at))
-      }
+    match step.change {
+      :translated => was_learned(record.name_before(at), step.by, settlers)
+      :shortened(_) => was_learned(step.name, step.by, settlers)
+      else => true
     }
   }
+}
+
+spec fn was_learned(name: Name, by: Str, settlers: [People]) -> Bool {
+  any people in settlers { people.language.name == by and people.has_learned(name) }
 }
 
 // Every language has the common words, and those that the player brought. A word with an

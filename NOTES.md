@@ -1,9 +1,6 @@
 # Notes
 
 ## Open questions
-- May settlers cut a name down to its word for hill without understanding that word? We say yes,
-  even if it's buried in a borrowed name that nobody can explain. They may then translate what's
-  left, so "Mabel's Hill" can become their "Hill" though they never understood "Mabel's".
 - Should a borrowed name be kept from spelling an English slur or obscenity? We only keep a few out
   of the words that settlers coin. Borrowing can still make one, as in "Kuntun" on island 865.
 - May settlers translate the half of a name that they understand? We say no: they translate all of
@@ -18,7 +15,7 @@
 1. Every name leads back, through recorded steps, to one original naming. Nothing that was recorded
    is ever changed or lost.
 2. Settlers translate a name only if they understand every part of it, and the translation means
-   what the name meant.
+   what the name meant. They cut a name down only to a word that they understand.
 3. No two places in a district are left with the same name. When two end up with one, each gains a
    word.
 4. A distinguishing word is true of the place that gains it.
@@ -42,10 +39,12 @@
 - Settlers can learn any word that the player used, except one with an apostrophe, such as
   "Mabel's", which is taken for somebody's name.
 - Settlers who understand a name translate it or, now and then, borrow it. They never mistake it.
-- Nobody understands a borrowed part again, so a name that has one can't be translated.
+- Nobody understands a borrowed part again, so a name that has one can't be translated, and no name
+  is cut down to one.
 - A borrowed name wears down to four syllables, and may lose whole parts.
 - Settlers sometimes cut a name down to its word for hill or creek before they do anything else
-  with it. What's left is the name that they then have to understand.
+  with it. They needn't understand what they drop, so "Mabel's Hill" may become "Hill" and then be
+  translated. A name that they can't cut is dealt with whole, and nothing is said of cutting it.
 - Nobody settles until every place is named. The first wave takes the whole island, and a later one
   may leave one district alone.
 - The guide comes 300 years after the latest wave. More waves can still follow.

@@ -33,30 +33,29 @@ That ends with:
     YEAR 643. Your guide, who is Gibin and has lived here always, raises an
     umbrella.
 
-    12. Lakath Nenethila, a hill in the East End
-        "Lakath is Gibin for 'hill'. Nenethila was a shepherd. In the year of the
-        great flood, Nenethila climbed on top of a featherbed and refused to
+    12. Lakath Nenvadothil, a hill in the East End
+        "Lakath is Gibin for 'hill'. Nenvadothil was a shepherd. In the year of
+        the great flood, Nenvadothil climbed on top of a featherbed and refused to
         drown. The ground was so impressed that it rose up underneath. My
         grandmother knew someone who was there."
 
     For the truth, type gazetteer.
 
     > gazetteer 12
-    12. Lakath Nenethila, a hill in the East End
+    12. Lakath Nenvadothil, a hill in the East End
         Year 1     Sleepy Doctor Hill. From the dredgers' log: "The doctor lies
                    down for a moment, and wakes to find the moon up and everyone
                    gone."
-        Year 94    Hill. The Uti keep only the part that means 'hill'.
-                   Hila. The Uti don't know the English for 'hill', and keep the
-                   sound.
-                   Nene Hila. The Uti add their own nene 'hill', to a name that
-                   says so already.
-        Year 343   Nenethila. The Gibin find nobody who can explain it, and keep
+        Year 94    Fatohila. The Uti don't know the English for 'sleepy' and
+                   'hill', and keep the sound.
+                   Nene Fatohila. The Uti add their own nene 'hill', to a name
+                   that says so already.
+        Year 343   Nenvadothil. The Gibin find nobody who can explain it, and keep
                    the sound.
-                   Lakath Nenethila. The Gibin add their own lakath 'hill', to a
+                   Lakath Nenvadothil. The Gibin add their own lakath 'hill', to a
                    name that says so already.
-        In all: lakath (Gibin 'hill') + nene (Uti 'hill') + thila (English
-        'hill'). It says 'hill' 3 times.
+        In all: lakath (Gibin 'hill') + nen (Uti 'hill') + va (English 'sleepy') +
+        do (English 'doctor') + thil (English 'hill'). It says 'hill' 3 times.
 
 ## What's proved
 The numbers are those of the rules in NOTES.md. The proofs are about the record of a history, and
@@ -75,11 +74,12 @@ the commands that return. What's printed from that record is only tested.
    A wave adds a step to every name in the districts that it settles, and to no other, and each of
    those steps is credited to it. That no two waves have the same name is only tested.
 2. Every translation was made by a wave that had learned each part of the name, none of it a
-   borrowed sound, and has the same meanings, part for part. They may have cut the name short first,
-   which takes no understanding. A wave has learned words only from the languages of the districts
-   that it settles, which are those of their latest settlers, or English before any. All that's
-   understood of a name is in its district's language. That settlers do learn and translate, and
-   that a word is spelled as their language spells it, are only tested.
+   borrowed sound, and has the same meanings, part for part. A name is cut down only to its word for
+   a kind of place, by a wave that had learned that word, and never to a borrowed sound. A wave has
+   learned words only from the languages of the districts that it settles, which are those of their
+   latest settlers, or English before any. All that's understood of a name is in its district's
+   language. That settlers do learn, translate and cut, that the kind is the place's own, and that a
+   word is spelled as their language spells it, are only tested.
 3. Once a naming or a wave is over, no two places in a district have the same name. When places are
    told apart, every one that has a namesake gains a word. That the telling apart always finishes,
    and which letters of a name count in the comparing, are only tested.

@@ -110,10 +110,12 @@ pub fn Lineage.extend(edit self, people: People, kind: Kind) {
   @steps.push(Step { by: people.language.name, change: :extended(kind), name })
 }
 
-// Records nothing unless the name has a word for the kind, and something else to drop.
+// Records nothing unless the name has a word for the kind that the people understand, and something
+// else to drop.
 pub fn Lineage.shorten(edit self, people: People, kind: Kind) {
   long = @name()
-  word = long.parts.last_where(part => part.meaning == kind.name) else return
+  word = long.parts.last_where(part => part.meaning == kind.name and people.understands(part))
+    else return
   if long.parts.size == 1 { return }
   name = Name { parts: [word], style: long.style }
   @steps.push(Step { by: people.language.name, change: :shortened(kind), name })

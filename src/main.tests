@@ -34,30 +34,29 @@ test "the example in README.md goes as it says" with scenarios {
       YEAR 643. Your guide, who is Gibin and has lived here always, raises an
       umbrella.
 
-      12. Lakath Nenethila, a hill in the East End
-          "Lakath is Gibin for 'hill'. Nenethila was a shepherd. In the year of the
-          great flood, Nenethila climbed on top of a featherbed and refused to
+      12. Lakath Nenvadothil, a hill in the East End
+          "Lakath is Gibin for 'hill'. Nenvadothil was a shepherd. In the year of
+          the great flood, Nenvadothil climbed on top of a featherbed and refused to
           drown. The ground was so impressed that it rose up underneath. My
           grandmother knew someone who was there."
 
       For the truth, type gazetteer.
 
       > gazetteer 12
-      12. Lakath Nenethila, a hill in the East End
+      12. Lakath Nenvadothil, a hill in the East End
           Year 1     Sleepy Doctor Hill. From the dredgers' log: "The doctor lies
                      down for a moment, and wakes to find the moon up and everyone
                      gone."
-          Year 94    Hill. The Uti keep only the part that means 'hill'.
-                     Hila. The Uti don't know the English for 'hill', and keep the
-                     sound.
-                     Nene Hila. The Uti add their own nene 'hill', to a name that
-                     says so already.
-          Year 343   Nenethila. The Gibin find nobody who can explain it, and keep
+          Year 94    Fatohila. The Uti don't know the English for 'sleepy' and
+                     'hill', and keep the sound.
+                     Nene Fatohila. The Uti add their own nene 'hill', to a name
+                     that says so already.
+          Year 343   Nenvadothil. The Gibin find nobody who can explain it, and keep
                      the sound.
-                     Lakath Nenethila. The Gibin add their own lakath 'hill', to a
+                     Lakath Nenvadothil. The Gibin add their own lakath 'hill', to a
                      name that says so already.
-          In all: lakath (Gibin 'hill') + nene (Uti 'hill') + thila (English
-          'hill'). It says 'hill' 3 times.
+          In all: lakath (Gibin 'hill') + nen (Uti 'hill') + va (English 'sleepy') +
+          do (English 'doctor') + thil (English 'hill'). It says 'hill' 3 times.
 
 
       """)

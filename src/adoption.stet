@@ -1,6 +1,7 @@
 // What settlers can make of a name that they find.
 import ./names { Name, Part }
 import ./peoples { People }
+import ./screen
 import ./sounds
 import ./vocabulary
 
@@ -22,6 +23,7 @@ spec fn comes_from(part: Part, sources: [Part]) -> Bool {
 // Keeps the sound of a name as well as the people can say it, and loses its meaning.
 pub fn borrow(name: Name, people: People) -> Name {
   claim is_borrowing(result, name)
+  claim not screen.is_offensive(result.letters())
 
   var parts = name.spoken()
   for edit part in parts {

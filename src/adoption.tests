@@ -13,6 +13,15 @@ expect borrowed("Big Bad Fat Old Red Hen Hill", 1) == "Bigbadhenhil"
 expect borrowed("Upper Lower Little", 1) == "Ulolitel"
 expect borrowed("Shh", 1) == "Sehe"
 
+// A screened run goes by the letters, even those that are half of a sound, or two sounds.
+expect borrowed("Fukha", 2) == "Fakha"
+expect borrowed("Kun Thorn", 1) == "Kanthor"
+expect borrowed("Bus Hither", 1) == "Bushather"
+
+// It's judged once the name has worn down, and a doubled consonant is said only once.
+expect borrowed("Bad Knee Old Red Goat Hill", 1) == "Badnagodhil"
+expect borrowed("Kick Kettle", 1) == "Kaketel"
+
 test "a name is translated only when all of it is understood" {
   var people = settlers(1, is_head_first: true)
   name = names.parse("Goat Hill")

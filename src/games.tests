@@ -14,6 +14,8 @@ pub table Typed | text: Str {
   red_hill      | "Red Hill"
   possessive    | "Mabel's Creek"
   wordy         | "The Landing of the Last Zeppelin"
+  // Many accents make a screened run of letters out of this, within a word or between two.
+  rude          | "Nigel's Penny Gate"
   // This leaves only the ground to tell namesakes apart.
   everywhere    | "Upper Lower Great Little North South East West"
 }

@@ -2,10 +2,15 @@
 import random
 import ./accents { Accent }
 import ./names { Part, Style }
+import ./screen { is_offensive }
 import ./sounds { Sound }
 import ./vocabulary
 
 pub data Language { name: Text, style: Style, words: Map<Text, List<Sound>> }
+
+pub spec fn Language.is_screened(self) -> Bool {
+  every _, word in @words { not is_offensive(sounds.spell(word)) }
+}
 
 // What the dredgers speak.
 pub fn english() -> Language {
@@ -13,6 +18,8 @@ pub fn english() -> Language {
 }
 
 pub fn invent(take name: Text, accent: Accent, meanings: [Text], edit rng: random.Rng) -> Language {
+  claim result.is_screened()
+
   var words = Map<Text, List<Sound>>(), spellings = Set<Text>()
   for meaning in meanings {
     is_everyday = vocabulary.role(meaning) is some(:feature | :position | :little)
@@ -37,6 +44,8 @@ pub fn coin_unused(
   used: Set<Text>,
   edit rng: random.Rng,
 ) -> List<Sound> {
+  claim not is_offensive(sounds.spell(result))
+
   var tries = 0
   loop {
     word = accent.coin(syllables + tries / 4, edit rng)
@@ -44,11 +53,6 @@ pub fn coin_unused(
     if word.size > 1 and not used.has(spelling) and not is_offensive(spelling) { return word }
     tries += 1
   }
-}
-
-// Random syllables now and then spell an English slur or obscenity.
-fn is_offensive(spelling: Str) -> Bool {
-  ["fag", "fuk", "kike", "kunt", "nig", "rape", "shit"].any(word => spelling.contains(word))
 }
 
 // The language has to have a word for the meaning.

@@ -6,6 +6,7 @@ import ./languages { Language }
 import ./mishearing
 import ./names { Name }
 import ./peoples { People }
+import ./screen
 
 // The one original naming, and what had just happened there.
 pub data Naming { name: Name, occasion: Text }
@@ -47,6 +48,11 @@ pub type Lineage { pub readonly origin: Naming, pub readonly steps: List<Step> }
   // Each step's name comes from the one before it, and so from the original naming.
   claim every at, step in @steps {
     step.follows(if at == 0 { @origin.name } else { @steps[at - 1].name })
+  }
+
+  // No borrowing spells a screened run of letters, even across the parts that it runs together.
+  claim every step in @steps {
+    if step.change is :borrowed { not screen.is_offensive(step.name.letters()) }
   }
 
   // Nothing that was recorded is changed or lost.

@@ -1,13 +1,16 @@
 // Plays whole games, and checks the rules in NOTES.md against the record. The checks are written
 // from the rules' words, and don't use the code that enforces them.
+import ./accents
+import ./adoption
 import ./games { Namings, Typed, Waves }
 import ./island { Site }
 import ./lineage { Step }
-import ./names { Name }
+import ./names { Name, Part, Style }
 import ./peoples { Calling, People }
 import ./places { Place }
+import ./samples
 import ./session { Session }
-import ./sounds
+import ./sounds { Sound }
 import ./world { World }
 
 fn sound_of(name: Name) -> Text {
@@ -33,20 +36,51 @@ fn is_true_of(word: Str, site: Site, rival: Site) -> Bool {
   }
 }
 
+// A run of letters that settlers never spell, and what a borrowing has in its place.
+table Run | instead: Str {
+  fag     | "fig"
+  fuk     | "fak"
+  kike    | "kake"
+  kunt    | "kant"
+  nig     | "nag"
+  rape    | "ripe"
+  shit    | "shat"
+}
+
+fn has_run(text: Str) -> Bool { Run.all.any(run => text.lower_ascii().contains(run.name)) }
+
+fn without_runs(take spelling: Text) -> Text {
+  for run in Run.all { spelling = spelling.replace(run.name, run.instead) }
+  spelling
+}
+
+// `word` starts with the sounds that were `said`, but for vowels that the screen could have
+// changed.
+fn starts_like(word: [Sound], said: [Sound]) -> Bool {
+  said.size <= word.size and every at, sound in said {
+    sound == word[at] or (word[at].is_vowel() and sound == if word[at] == :a { :i } else { :a })
+  }
+}
+
 // Each part is the start of one of the old parts as these people say it, and they keep their order.
+// A vowel differs only where it's the first of a screened run, and there it always does.
 fn check_borrowing(found: Name, made: Name, people: People) {
   sources = found.spoken()
-  var next = 0
+  var next = 0, unscreened = ""
   for part in made.spoken() {
     skipped = sources[next..].find_where(source => {
       source.meaning == part.meaning
         and source.language == part.language
-        and people.accent.adapt(source.sounds).starts_with(part.sounds)
+        and starts_like(people.accent.adapt(source.sounds), part.sounds)
     }) else panic("{part.spelling} isn't in {found.written()}")
 
+    adapted = people.accent.adapt(sources[next + skipped].sounds)
+    unscreened.add(sounds.spell(adapted[..part.sounds.size]))
     next += skipped + 1
     expect part.spelling == sounds.spell(part.sounds) and sounds.syllable_count(part.sounds) > 0
   }
+
+  expect made.written().lower_ascii() == without_runs(unscreened)
 
   // It only wears down if it's longer than four syllables.
   in_full = sources.sum(source => sounds.syllable_count(people.accent.adapt(source.sounds)))
@@ -78,6 +112,7 @@ fn check_step(history: World, place: Place, before: Name, step: Step) {
   meanings_before = before.parts.map(part => part.meaning)
   meanings = step.name.parts.map(part => part.meaning)
   if people is some(settlers) {
+    expect not has_run(step.name.written()) and not has_run(settlers.language.name)
     for part in step.name.parts {
       is_new = not part.is_fossil and not before.parts.has(part)
       if is_new { expect part == settlers.language.word(part.meaning) }
@@ -183,6 +218,54 @@ test "telling apart finishes, however many rounds it takes" (seed: Int, starts: 
 }
 
 test "the rules hold after many waves" { play(1, [], Calling.all.repeat(8)) }
+
+// Borrows a name of two parts, split after each of these letters in turn, and returns the results.
+fn check_every_split(letters: Str, people: People) -> List<Text> {
+  var results = List<Text>()
+  for split in 1..=letters.size {
+    halves = [letters[..split], letters[split..]].filter(half => not half.is_empty())
+    spoken = halves.map(half => Part { ..names.english(half), sounds: sounds.read_plainly(half) })
+    for is_head_first in [false, true] {
+      found = names.from_spoken(spoken, Style { is_head_first })
+      made = adoption.borrow(found, people)
+      check_borrowing(found, made, people)
+      results.push(made.letters())
+    }
+  }
+
+  results
+}
+
+test "a borrowing changes each screened run in it, even two that touch or overlap" {
+  is_head_first = each(false, true)
+  var results = List<Text>()
+  for accent in 0..accents.all.size {
+    people = samples.settlers(accent, is_head_first)
+    for first in Run.all {
+      for second in Run.all {
+        results += check_every_split(first.name + second.name, people)
+        results += check_every_split(first.name + second.name[1..], people)
+      }
+    }
+  }
+
+  // Some accent can say each run, so none was passed over.
+  for run in Run.all { expect results.any(result => result.contains(run.instead)) }
+}
+
+type Few = List<Sound> where it.size <= 3
+
+test "a borrowing changes a screened run whatever is around it, and nothing else" (
+  before: Few,
+  run: Run,
+  after: Few,
+  is_head_first: Bool,
+) {
+  letters = sounds.spell(before) + run.name + sounds.spell(after)
+  for accent in 0..accents.all.size {
+    _ = check_every_split(letters, samples.settlers(accent, is_head_first))
+  }
+}
 
 table Glance | line: Str {
   map        | "map"

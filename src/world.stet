@@ -35,6 +35,8 @@ pub type World {
   claim namesakes.are_all_true(@places)
   // No wave knows a word that it couldn't have heard from the locals.
   claim every wave, people in @settlers { could_have_learned(people, @settlers[..wave]) }
+  // No word of a wave's language has a screened run of letters.
+  claim every people in @settlers { people.language.is_screened() }
   // A wave had learned each part of any name that it translated, and any word that it cut one down
   // to.
   claim every place in @places { was_understood(place, @settlers) }
@@ -109,7 +111,7 @@ pub fn World.settle(edit self, calling: Calling?) {
 
 fn World.next_people(edit self, calling: Calling?) -> People {
   claim identical(self, World { ..old self, rng: @rng })
-  claim could_have_learned(result, @settlers)
+  claim could_have_learned(result, @settlers) and result.language.is_screened()
 
   accent = @accents[@settlers.size % @accents.size]
   taken = Set.of(@settlers.map(people => people.language.name.lower_ascii()))

@@ -1,8 +1,6 @@
 # Notes
 
 ## Open questions
-- Should a borrowed name be kept from spelling an English slur or obscenity? We only keep a few out
-  of the words that settlers coin. Borrowing can still make one, as in "Kuntun" on island 865.
 - May settlers translate the half of a name that they understand? We say no: they translate all of
   a name or none of it.
 - What makes "Upper" or "North" true of a place? We compare it with the places that shared its name
@@ -21,6 +19,8 @@
 4. A distinguishing word is true of the place that gains it.
 5. The guide explains the name as the locals hear it, and the gazetteer tells what really happened.
 6. The same seed and the same commands give the same history, and looking never changes it.
+7. No word that settlers make, by coining or by borrowing, has one of the screened runs of letters
+   in it: fag, fuk, kike, kunt, nig, rape or shit.
 
 ## Other rules
 - A place is named once, in the words typed, with capitals but no "Hill" added. A name is in the
@@ -42,6 +42,10 @@
 - Nobody understands a borrowed part again, so a name that has one can't be translated, and no name
   is cut down to one.
 - A borrowed name wears down to four syllables, and may lose whole parts.
+- Wherever a finished borrowing would spell a screened run, even across its parts, the run's first
+  vowel becomes a, or i if it was a. That's the name from then on, in sound and in spelling. It has
+  no step or remark of its own, and the old spelling is shown nowhere.
+- What the player typed isn't screened. Letters on either side of a space or a hyphen make no run.
 - Settlers sometimes cut a name down to its word for hill or creek before they do anything else
   with it. They needn't understand what they drop, so "Mabel's Hill" may become "Hill" and then be
   translated. A name that they can't cut is dealt with whole, and nothing is said of cutting it.

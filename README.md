@@ -57,6 +57,9 @@ That ends with:
         In all: lakath (Gibin 'hill') + nen (Uti 'hill') + va (English 'sleepy') +
         do (English 'doctor') + thil (English 'hill'). It says 'hill' 3 times.
 
+Settlers keep a few English slurs and obscenities out of the words that they coin and borrow. Only
+a short list is screened, so a rude word may still slip through. What you type stays as typed.
+
 ## What's proved
 The numbers are those of the rules in NOTES.md. The proofs are about the record of a history, and
 the commands that return. What's printed from that record is only tested.
@@ -92,17 +95,21 @@ the commands that return. What's printed from that record is only tested.
 6. A command that's refused changes nothing, and none but `name`, `survey` and `settle` changes the
    history or its random numbers. The compiler checks that a game can't read the clock, a file or
    anything else but its seed and its commands.
+7. No borrowing on record spells a screened run, even across its parts, and nor does any word of a
+   wave's language. That the list has the right seven runs, that a borrowing changes just the right
+   vowel and always finishes, and that a name spells a wave's words as their language does, are only
+   tested.
 
 ## What's only tested
 Tests watch generated and fixed games, move by move (src/games.tests):
-- The record is checked against rules 1 to 4, and each wave's choices against what it had learned.
+- The record is checked against rules 1 to 4 and 7, and each wave's choices against what it had learned.
 - Every word of the gazetteer, and of the reports of waves and namesakes, is compared with what a
   witness of those moves would say, including the years, the reasons and the counts.
 - The guide names the locals' language, gives the meaning that they hear, and knows nothing of what
   a borrowed part once meant.
 
-Other tests cover how names are read, borrowed and mistaken, the example above, and a very long name
-and history in the built program.
+Other tests cover how names are read, borrowed, screened and mistaken, the example above, and a very
+long name and history in the built program.
 
 Indexes and arithmetic that the compiler can't prove safe are checked at run time. So is it that a
 place is named only once, that nobody settles until all are named, and that a language has each word

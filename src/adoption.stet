@@ -50,7 +50,29 @@ pub fn borrow(name: Name, people: People) -> Name {
     part.is_fossil = true
   }
 
-  names.from_spoken(parts, people.language.style)
+  // This comes last, since wearing down and running together can both make a screened run. A
+  // changed vowel never makes another, so it ends.
+  loop {
+    made = names.from_spoken(parts, people.language.style)
+    letter = screen.find_vowel(made.letters()) else return made
+    change_vowel(edit parts, letter)
+  }
+}
+
+// The vowel at this index of the parts' letters becomes a, or i if it was a.
+fn change_vowel(edit parts: [Part], letter: Int) {
+  var at = 0
+  for edit part in parts {
+    for edit sound in part.sounds {
+      if at == letter {
+        sound = if sound == :a { :i } else { :a }
+      }
+
+      at += sound.name.size
+    }
+
+    part.spelling = sounds.spell(part.sounds)
+  }
 }
 
 fn syllables(part: Part) -> Int { sounds.syllable_count(part.sounds) }

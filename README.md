@@ -102,7 +102,8 @@ the commands that return. What's printed from that record is only tested.
 
 ## What's only tested
 Tests watch generated and fixed games, move by move (src/games.tests):
-- The record is checked against rules 1 to 4 and 7, and each wave's choices against what it had learned.
+- The record is checked against rules 1 to 4 and 7, and each wave's choices against what it had
+  learned.
 - Every word of the gazetteer, and of the reports of waves and namesakes, is compared with what a
   witness of those moves would say, including the years, the reasons and the counts.
 - The guide names the locals' language, gives the meaning that they hear, and knows nothing of what

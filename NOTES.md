@@ -17,7 +17,12 @@ None.
 5. The guide explains the name as the locals hear it, and the gazetteer tells what really happened.
 6. The same seed and the same commands give the same history, and looking never changes it.
 7. No word that settlers make, by coining or by borrowing, has one of the screened runs of letters
-   in it: fag, fuk, kike, kunt, nig, rape or shit.
+   in it: fag, fuk, kike, kunt, nig, rape or shit. The player's own words aren't screened, but
+   borrowings of them are.
+8. A wave uses exactly the word that the player gave it for a meaning, and no two of its meanings
+   share a word. Capitals and apostrophes don't tell words apart.
+9. A wave that was given its sounds coins and borrows with no others, except for a vowel that the
+   screen changes.
 
 ## Other rules
 - A place is named once, in the words typed, with capitals but no "Hill" added. A name is in the
@@ -48,5 +53,21 @@ None.
   translated. A name that they can't cut is dealt with whole, and nothing is said of cutting it.
 - Nobody settles until every place is named. The first wave takes the whole island, and a later one
   may leave one district alone.
+- `people`, `word`, `sounds` and `order` describe the next wave. Each replaces what it last said
+  (`word` only for that meaning), and the next `settle` that succeeds uses them all up.
+- No wave is called English, or by an earlier wave's name, whatever the capitals and apostrophes.
+  `people` refuses such a name, and a drawn one is drawn again, so chance may then fall differently.
+- A wave's name, its words and its order are always drawn, and the player's then take their places.
+  What was displaced still counts as drawn, so no later draw comes out differently for it.
+- A coined word that equals one of the player's is coined afresh, even if the player's is for a
+  meaning that isn't on the island. Otherwise such a meaning changes nothing but the glossary.
+- In `word`, the first space ends the meaning, and each side is then read as a place's name is.
+- The player's word sounds as it would without its apostrophes, and with k or ks written for its
+  c, q and x. So "t'h" is the one sound th, and "qh" is kh.
+- Only spaces separate the sounds in `sounds`. The reply lists the consonants that begin syllables,
+  then those that end them, and then the vowels, each in the order given.
+- Giving a wave a word doesn't teach it the locals' word for that meaning.
+- `glossary` gives a word as its language spells it, however it has worn down in a name, and lists a
+  place once. It leaves out "Other words" if there are none.
 - The guide comes 300 years after the latest wave. More waves can still follow.
 - Nothing is saved. To see a history again, give the same seed and the same commands.

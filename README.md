@@ -20,6 +20,7 @@ always give the same history.
 | `settle [CALLING]` | Brings the next wave. `traders` understand most, then `farmers`, `pilgrims` and `raiders`. Pilgrims mishear most. |
 | `guide [PLACE]` | Tells the local legend of a name, or of them all. |
 | `gazetteer [PLACE]` | Gives the true descent of a name, or of them all. |
+| `glossary [PEOPLE]` | Lists a wave's words, or the latest wave's, and the names that they're in. |
 | `walk [PLACE]`, `look`, `map` | Go somewhere, see it, and draw the island. |
 | `help`, `quit` | List the commands, and leave. |
 

@@ -56,6 +56,12 @@ pub fn parse(typed: Str) -> Name {
   Name { parts: words.map(english) }
 }
 
+// Reads what the player typed as it would a name. Returns none unless that makes just one word.
+pub fn parse_word(typed: Str) -> Text? {
+  name = parse(typed) catch _ { return none }
+  if name.parts.size == 1 { name.parts[0].spelling } else { none }
+}
+
 // Unicode counts a few signs as punctuation, but they stand for words, which mustn't be dropped.
 fn is_separator(c: Char) -> Bool {
   is_punctuation = unicode.category(c).label.starts_with("P") and c is not '#' | '%' | '&' | '@'
@@ -101,9 +107,10 @@ pub fn Name.written(self) -> Text {
 }
 
 // Two names are the same if they have the same letters in the same order.
-pub fn Name.letters(self) -> Text {
-  @spoken().map(part => part.spelling).join("").lower_ascii().replace("'", "")
-}
+pub fn Name.letters(self) -> Text { letters_of(@spoken().map(part => part.spelling).join("")) }
+
+// Capitals and apostrophes don't tell two spellings apart.
+pub fn letters_of(spelling: Str) -> Text { spelling.lower_ascii().replace("'", "") }
 
 // What the name means to those who use it, in English order. Its fossils mean nothing to them.
 pub fn Name.meanings(self) -> List<Text> {

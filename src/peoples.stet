@@ -25,6 +25,10 @@ pub data People {
   learned: Set<(Text, Text)> = Set(),
 }
 
+pub fn People.is_called(self, name: Str) -> Bool {
+  names.letters_of(@language.name) == names.letters_of(name)
+}
+
 // Picks up some of a language. They never learn a word that they have no word of their own for.
 pub fn People.learn(edit self, foreign: Str, edit rng: random.Rng) {
   claim identical(self, People { ..old self, learned: @learned })

@@ -273,6 +273,7 @@ table Glance | line: Str {
   look       | "look"
   guide      | "guide"
   gazetteer  | "gazetteer 3"
+  glossary   | "glossary"
   refused    | "settle tourists"
 }
 

@@ -1,9 +1,10 @@
 // Turns each line that the player types into a reply. It uses no ports.
 import ./chart
 import ./gazetteer
+import ./glossary
 import ./guide
 import ./names { Name }
-import ./peoples { Calling }
+import ./peoples { Calling, People }
 import ./places { Place, all_continue }
 import ./prose { wrap }
 import ./reports
@@ -15,6 +16,7 @@ table Command | operand: Str | purpose: Str {
   settle      | "[CALLING]"  | "bring the next wave of settlers"
   guide       | "[PLACE]"    | "hear the local legend for a name, or take the whole tour"
   gazetteer   | "[PLACE]"    | "read the true descent of a name, or of them all"
+  glossary    | "[PEOPLE]"   | "list a wave's words, or the latest wave's"
   walk        | "[PLACE]"    | "go to a place, or to the next one"
   look        | ""           | "see where you're standing"
   map         | ""           | "draw the island, and list its names"
@@ -74,6 +76,7 @@ fn Session.obey(edit self, verb: Str, operand: Str) -> Text {
     :settle => @settle(operand)
     :guide => @tour(operand)
     :gazetteer => @chosen(operand).map(place => gazetteer.entry(@history, place)).join("\n\n")
+    :glossary => glossary.page(@chosen_wave(operand), @history.places)
     :walk => @walk(operand)
     :look => @look()
     :map => "{chart.draw(@history.land)}\n\n{reports.roll(@history)}"
@@ -108,6 +111,18 @@ fn is_meant(place: Place, operand: Str) -> Bool {
   name = names.parse(operand) catch _ { return false }
   place.is_called(name)
 }
+
+// Returns the wave that the player means, which is the latest if the operand is empty.
+fn Session.chosen_wave(self, operand: Str) -> People {
+  if operand.is_empty() {
+    return @history.settlers.last() else fail refusal("Nobody has settled yet.")
+  }
+
+  name = names.parse_word(operand) else fail refusal(no_such_people)
+  @history.settlers.first_where(people => people.is_called(name)) else fail refusal(no_such_people)
+}
+
+const no_such_people = "No such people have come."
 
 fn Session.walk(edit self, operand: Str) -> Text {
   @here = if operand.is_empty() {

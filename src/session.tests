@@ -115,3 +115,13 @@ test "a name that only begins with a suggestion's letter is the player's own" {
   own = each("A Letter Landing", "B Flat", "Ab", "D")
   expect title_after("name {own}") == own
 }
+
+test "a wave's glossary can be asked for by its name, read as a place's name is" {
+  var game = Session.new(3)
+  expect game.answer("glossary Uti") == "No such people have come."
+  for line in ["survey", "settle", "settle"] { _ = game.answer(line) }
+  expect game.answer("glossary").starts_with("The Keje came as farmers in year 179.\n")
+  expect game.answer("glossary {each("Uti", "UTI", "u'ti", "Ütí.")}")
+    .starts_with("The Uti came as pilgrims in year 94.\n")
+  expect game.answer("glossary {each("U ti", "Ut", "1", "?")}") == "No such people have come."
+}

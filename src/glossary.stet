@@ -1,0 +1,42 @@
+// Lists the words of a wave's language, and the names that they're in now.
+import ./peoples { People }
+import ./places { Place }
+import ./prose { listed, wrap }
+import ./reports { indented }
+
+pub fn page(people: People, places: [Place]) -> Text {
+  language = people.language
+  uses = uses_of(language.name, places)
+  var lines: List<Text> = [
+    wrap("The {language.name} came as {people.calling.name} in year {people.year}."),
+  ]
+  var others = List<Text>()
+  for meaning in language.words.keys().sorted() {
+    spelling = language.word(meaning).spelling
+    if uses.get(meaning) is some(numbers) {
+      lines.push(
+        indented("{meaning}: {spelling}, in {listed(numbers.map(number => "no. {number}"))}")
+      )
+    } else {
+      others.push("{meaning}={spelling}")
+    }
+  }
+
+  if not others.is_empty() { lines.push(wrap("Other words: {others.join(" ")}")) }
+  lines.join("\n")
+}
+
+// For each meaning, the numbers of the places whose present names have this language's word for it.
+// A fossil counts, however worn it is.
+fn uses_of(language: Str, places: [Place]) -> Map<Text, List<Int>> {
+  var uses = Map<Text, List<Int>>()
+  for place in places {
+    name = place.name() else continue
+    for part in name.parts {
+      if part.language != language { continue }
+      uses.get_or_insert(part.meaning, []).push_unique(place.site.number)
+    }
+  }
+
+  uses
+}

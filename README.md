@@ -18,6 +18,7 @@ always give the same history.
 | `name WORDS` | Names the place where you stand, and walks on. `name a`, `b` or `c` takes a suggestion. |
 | `survey` | Lets the crew name the places that are left. |
 | `settle [CALLING]` | Brings the next wave. `traders` understand most, then `farmers`, `pilgrims` and `raiders`. Pilgrims mishear most. |
+| `people NAME` | Names the next wave. |
 | `guide [PLACE]` | Tells the local legend of a name, or of them all. |
 | `gazetteer [PLACE]` | Gives the true descent of a name, or of them all. |
 | `glossary [PEOPLE]` | Lists a wave's words, or the latest wave's, and the names that they're in. |

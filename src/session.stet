@@ -1,12 +1,13 @@
 // Turns each line that the player types into a reply. It uses no ports.
 import ./chart
+import ./descriptions { Description }
 import ./gazetteer
 import ./glossary
 import ./guide
 import ./names { Name }
 import ./peoples { Calling, People }
 import ./places { Place, all_continue }
-import ./prose { wrap }
+import ./prose { capitalize, wrap }
 import ./reports
 import ./world { World }
 
@@ -14,6 +15,7 @@ table Command | operand: Str | purpose: Str {
   name        | "WORDS"      | "name this place anything you like, or pick a, b or c"
   survey      | ""           | "let the crew name all the places that are left"
   settle      | "[CALLING]"  | "bring the next wave of settlers"
+  people      | "NAME"       | "name the next wave, as in people Sindar"
   guide       | "[PLACE]"    | "hear the local legend for a name, or take the whole tour"
   gazetteer   | "[PLACE]"    | "read the true descent of a name, or of them all"
   glossary    | "[PEOPLE]"   | "list a wave's words, or the latest wave's"
@@ -31,6 +33,7 @@ fn refusal(reason: Str) -> Refusal { Refusal { reason } }
 
 pub type Session {
   history: World,
+  next_wave: Description = Description {},
   // The index of the place where the player stands.
   here: Int = 0,
   pub readonly has_quit: Bool = false,
@@ -74,6 +77,7 @@ fn Session.obey(edit self, verb: Str, operand: Str) -> Text {
     :name => @name_here(operand)
     :survey => @survey()
     :settle => @settle(operand)
+    :people => @name_people(operand)
     :guide => @tour(operand)
     :gazetteer => @chosen(operand).map(place => gazetteer.entry(@history, place)).join("\n\n")
     :glossary => glossary.page(@chosen_wave(operand), @history.places)
@@ -192,8 +196,18 @@ fn Session.settle(edit self, operand: Str) -> Text {
   }
 
   // allow(slow-guard): it only counts the 15 places.
-  @history.settle(calling)
+  @history.settle(calling, @next_wave)
+  @next_wave = Description {}
   "{reports.latest_wave(@history)}\n\nType settle for another wave, or guide to visit centuries later."
+}
+
+fn Session.name_people(edit self, operand: Str) -> Text {
+  typed = names.parse_word(operand)
+    else fail refusal("Type people and a name of one word, as in people Sindar.")
+  name = capitalize(typed)
+  if @history.is_taken(name) { fail refusal("That name is taken.") }
+  @next_wave.name = name
+  wrap("The next wave will be the {name}.")
 }
 
 fn Session.tour(self, operand: Str) -> Text {

@@ -1,3 +1,5 @@
+import ./games { on_one_line }
+
 test "walking goes round the island, or straight to a place" {
   var game = Session.new(7)
   expect game.answer("look").starts_with("1.  A landing in the West End")
@@ -124,4 +126,32 @@ test "a wave's glossary can be asked for by its name, read as a place's name is"
   expect game.answer("glossary {each("Uti", "UTI", "u'ti", "Ütí.")}")
     .starts_with("The Uti came as pilgrims in year 94.\n")
   expect game.answer("glossary {each("U ti", "Ut", "1", "?")}") == "No such people have come."
+}
+
+test "people alone changes only what the wave is called" (seed: Int, is_second: Bool) {
+  var plain = Session.new(seed), named = Session.new(seed)
+  wave = if is_second { 1 } else { 0 }
+  for at, line in ["survey", "settle", "settle", "settle"] {
+    if at == wave + 1 { _ = named.answer("people Q'ara") }
+    _ = plain.answer(line)
+    _ = named.answer(line)
+  }
+
+  drawn = plain.history.settlers[wave].language.name
+  for line in ["map", "gazetteer", "guide", "glossary"] {
+    expect on_one_line(named.answer(line)).replace("Q'ara", drawn)
+      == on_one_line(plain.answer(line))
+  }
+
+  expect named.history.settlers[wave].language.name == "Q'ara"
+}
+
+test "capitals and apostrophes don't make a taken name free, and a refusal changes nothing" {
+  var game = Session.new(3)
+  for line in ["people Q'ara", "survey", "settle", "settle", "people 'uti'"] {
+    _ = game.answer(line)
+  }
+
+  expect game.answer("people {each("qara", "QAR'A", "Kéje", "Eng'lish")}") == "That name is taken."
+  expect game.answer("settle").contains(" The Uti come as ")
 }

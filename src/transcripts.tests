@@ -123,3 +123,106 @@ test "the glossary lists an invented wave's words" {
     wine=cheshtek wise=shadu witch=zeshe wolf=len wool=rishkik
     """)
 }
+
+test "people names the next wave that comes, and only that one" {
+  check_transcript(3, """
+    > people Noldor
+    The next wave will be the Noldor.
+
+    > people sindar
+    The next wave will be the Sindar.
+
+    > settle
+    Nobody will come while the map has 15 blanks on it. Go on naming, or type
+    survey.
+
+    > survey
+
+    > settle
+    YEAR 94. The Sindar come as pilgrims, and settle the whole island. They keep
+    to themselves, and find a meaning in everything.
+
+    The West End
+    1.  Burnt Beard Point > Pupipoi (borrowed)
+    2.  Bridge Creek > Palikali (borrowed) > Walu Palikali ('creek' added again)
+    3.  Lucky Pig Landing > Lupilana (borrowed) > Lupi Lana (mistaken for their
+        own 'faithful sheep')
+    4.  Angry Brother Hill > Apahila (borrowed) > Epa Ila (mistaken for their own
+        'lamp witch')
+    5.  Thunder Hill > Funahila (borrowed) > Fu Nila (mistaken for their own 'gull
+        soldier')
+
+    The Midlands
+    6.  Fiddle Point > Fitepoi (borrowed) > Fete Pomi (mistaken for their own
+        'fool plough')
+    7.  Lower Crow Hill > Kalohila (borrowed) > Kalo Ila (mistaken for their own
+        'lamp net')
+    8.  Upper Crow Hill > Kalohila (borrowed) > Nene Kalohila ('hill' added again)
+    9.  Lost Boot Creek > Lopukali (borrowed) > Lo Pali (mistaken for their own
+        'map midnight')
+    10. Tear Landing > Tilalana (borrowed)
+
+    The East End
+    11. Mule Marsh > Mulamala (borrowed) > Nula Malo (mistaken for their own 'blue
+        shepherd')
+    12. Sleepy Doctor Hill > Fatohila (borrowed) > Nene Fatohila ('hill' added
+        again)
+    13. Little Salt Creek > Falakali (borrowed) > Folo Kalo (mistaken for their
+        own 'net rope')
+    14. Early Baby Landing > Ipalana (borrowed) > Epa Lana (mistaken for their own
+        'faithful witch')
+    15. Great Salt Creek > Falakali (borrowed) > Walu Falakali ('creek' added
+        again)
+
+    Type settle for another wave, or guide to visit centuries later.
+
+    > people SINDAR
+    That name is taken.
+
+    > settle
+    YEAR 179. The Keje come as farmers, and settle the West End and the Midlands.
+    They learn as much as can be learned over a fence.
+
+    The West End
+    1.  Pupipoi > Pupipoi (borrowed)
+    2.  Walu Palikali > Walu (cut short) > Kut (translated: 'creek')
+    3.  Lupi Lana > Ro Mu (translated: 'faithful sheep')
+    4.  Epa Ila > Epaila (borrowed)
+    5.  Fu Nila > Kahi Jideng (translated: 'gull soldier')
+
+    The Midlands
+    6.  Fete Pomi > Gosur Dok (translated: 'fool plough')
+    7.  Kalo Ila > Yedot Yon (translated: 'lamp net')
+    8.  Nene Kalohila > Nenkahila (borrowed) > Nena Kahi (mistaken for their own
+        'soldier hen')
+    9.  Lo Pali > Lopali (borrowed)
+    10. Tilalana > Tilalana (borrowed)
+
+    Type settle for another wave, or guide to visit centuries later.
+
+    > gazetteer 12
+    12. Nene Fatohila, a hill in the East End
+        Year 1     Sleepy Doctor Hill. From the dredgers' log: "The doctor lies
+                   down for a moment, and wakes to find the moon up and everyone
+                   gone."
+        Year 94    Fatohila. The Sindar don't know the English for 'sleepy' and
+                   'hill', and keep the sound.
+                   Nene Fatohila. The Sindar add their own nene 'hill', to a name
+                   that says so already.
+        In all: nene (Sindar 'hill') + fa (English 'sleepy') + to (English
+        'doctor') + hila (English 'hill'). It says 'hill' twice.
+    """)
+}
+
+test "people takes one word, which isn't English" {
+  check_transcript(3, """
+    > people
+    Type people and a name of one word, as in people Sindar.
+
+    > people Grey Elves
+    Type people and a name of one word, as in people Sindar.
+
+    > people english
+    That name is taken.
+    """)
+}

@@ -1,6 +1,7 @@
 // The island's history. Every change to a name goes through here.
 import random
 import ./accents { Accent }
+import ./descriptions { Description }
 import ./happenings
 import ./island { Island, Region }
 import ./languages
@@ -25,6 +26,9 @@ pub type World {
   pub readonly settlers: List<People> = [],
   // The waves take these in turn, so that neighbours in time don't sound alike.
   accents: List<Accent>,
+  // The letters of English's name and of every wave's, and of any that was drawn and then gave way
+  // to the player's. No name is drawn twice, so that naming one wave doesn't alter a later draw.
+  spent_names: Set<Text> = Set.of([names.letters_of(names.english_name)]),
   rng: random.Rng,
 }
   // No two places in a district have the same name.
@@ -80,9 +84,16 @@ pub fn World.survey(edit self) {
   }
 }
 
+// A step is credited to a language by its name, so no two may have the same one.
+pub fn World.is_taken(self, name: Str) -> Bool {
+  names.letters_of(name) == names.letters_of(names.english_name)
+    or @settlers.any(people => people.is_called(name))
+}
+
 // Brings the next wave of settlers, whose calling is left to chance if it's none.
-pub fn World.settle(edit self, calling: Calling?) {
+pub fn World.settle(edit self, calling: Calling?, described: Description = Description {}) {
   require @unnamed_count() == 0
+  require if described.name is some(name) { not @is_taken(name) }
 
   claim @settlers.size == old @settlers.size + 1
   claim identical(@settlers[..@settlers.size - 1], (old @settlers)[..])
@@ -97,7 +108,7 @@ pub fn World.settle(edit self, calling: Calling?) {
       }
   }
 
-  people = @next_people(calling)
+  people = @next_people(calling, described)
   settling.take_over(edit @places, people, edit @rng)
 
   // A district that they left alone has no namesakes, so it gains no words of theirs.
@@ -109,13 +120,16 @@ pub fn World.settle(edit self, calling: Calling?) {
   @settlers.push(people)
 }
 
-fn World.next_people(edit self, calling: Calling?) -> People {
-  claim identical(self, World { ..old self, rng: @rng })
+// All is drawn as if nothing were described, so that what's left to chance comes out the same.
+fn World.next_people(edit self, calling: Calling?, described: Description) -> People {
+  claim identical(self, World { ..old self, spent_names: @spent_names, rng: @rng })
   claim could_have_learned(result, @settlers) and result.language.is_screened()
 
   accent = @accents[@settlers.size % @accents.size]
-  taken = Set.of(@settlers.map(people => people.language.name.lower_ascii()))
-  name = capitalize(sounds.spell(languages.coin_unused(accent, 2, taken, edit @rng)))
+  drawn_name = sounds.spell(languages.coin_unused(accent, 2, @spent_names, edit @rng))
+  name = described.name else capitalize(drawn_name)
+  @spent_names.add(drawn_name)
+  @spent_names.add(names.letters_of(name))
 
   // A later wave may leave one district alone, so that the map ends up in several languages.
   var regions = Region.all.list()

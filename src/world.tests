@@ -159,3 +159,26 @@ test "settlers only mistake or add to what they don't understand" (
 }
 
 test "settlers choose that way in the sample games too" { games.play_samples(check_choices) }
+
+test "a wave never draws the name that the player gave an earlier one, however it was typed" {
+  var history = World(3)
+  history.survey()
+  history.settle(none, Description { name: each("Keje", "KEJE", "Ke'je") })
+  history.settle(none)  // These would have been the Keje.
+  expect history.settlers[1].language.name.lower_ascii() != "keje"
+}
+
+test "naming a wave doesn't free its drawn name for a later one" (seed: Int) {
+  later_waves = [Description {}, Description { name: "Sindar" }].map(first => {
+    var history = World(seed)
+    history.survey()
+    history.accents.truncate(1)
+    dice = history.rng
+    history.settle(none, first)
+    history.rng = dice
+    history.settle(none)
+    history.settlers[1].language
+  })
+
+  expect later_waves[0] == later_waves[1]
+}

@@ -19,6 +19,7 @@ always give the same history.
 | `survey` | Lets the crew name the places that are left. |
 | `settle [CALLING]` | Brings the next wave. `traders` understand most, then `farmers`, `pilgrims` and `raiders`. Pilgrims mishear most. |
 | `people NAME` | Names the next wave. |
+| `order FORM` | Says how they'd write Goat Hill: `goat hill`, `hill goat`, `goat-hill` or `hill-goat`. |
 | `guide [PLACE]` | Tells the local legend of a name, or of them all. |
 | `gazetteer [PLACE]` | Gives the true descent of a name, or of them all. |
 | `glossary [PEOPLE]` | Lists a wave's words, or the latest wave's, and the names that they're in. |

@@ -1,3 +1,30 @@
 // What the player has said of the next wave. Whatever is left out is left to chance.
+import ./names { Style }
 
-pub data Description { name: Text? = none }
+pub data Description { name: Text? = none, order: Order? = none }
+
+// The ways to write Goat Hill.
+pub table Order         | example: Str | is_head_first: Bool | is_hyphenated: Bool {
+  head_last             | "Goat Hill"  | false               | false
+  head_first            | "Hill Goat"  | true                | false
+  head_last_hyphenated  | "Goat-Hill"  | false               | true
+  head_first_hyphenated | "Hill-Goat"  | true                | true
+}
+
+pub fn Order.style(self) -> Style {
+  Style { is_head_first: @is_head_first, is_hyphenated: @is_hyphenated }
+}
+
+pub fn parse_order(typed: Str) -> Order? {
+  example = typed.words().list().join(" ")
+  Order.all.first_where(order => order.example.equals_no_case_ascii(example))
+}
+
+test "an order writes Goat Hill as its example does" {
+  order = each(Order.all)
+  expect names.Name { ..names.parse("Goat Hill"), style: order.style() }.written() == order.example
+  expect parse_order(order.example.upper_ascii().replace(" ", " \t ")) == order
+}
+
+expect parse_order(each("", "hill", "goat - hill", "hillgoat", "hill goat goat", "cat creek"))
+  is none

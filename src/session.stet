@@ -16,6 +16,7 @@ table Command | operand: Str | purpose: Str {
   survey      | ""           | "let the crew name all the places that are left"
   settle      | "[CALLING]"  | "bring the next wave of settlers"
   people      | "NAME"       | "name the next wave, as in people Sindar"
+  order       | "FORM"       | "say how they'd write Goat Hill, as in order hill-goat"
   guide       | "[PLACE]"    | "hear the local legend for a name, or take the whole tour"
   gazetteer   | "[PLACE]"    | "read the true descent of a name, or of them all"
   glossary    | "[PEOPLE]"   | "list a wave's words, or the latest wave's"
@@ -78,6 +79,7 @@ fn Session.obey(edit self, verb: Str, operand: Str) -> Text {
     :survey => @survey()
     :settle => @settle(operand)
     :people => @name_people(operand)
+    :order => @give_order(operand)
     :guide => @tour(operand)
     :gazetteer => @chosen(operand).map(place => gazetteer.entry(@history, place)).join("\n\n")
     :glossary => glossary.page(@chosen_wave(operand), @history.places)
@@ -208,6 +210,13 @@ fn Session.name_people(edit self, operand: Str) -> Text {
   if @history.is_taken(name) { fail refusal("That name is taken.") }
   @next_wave.name = name
   wrap("The next wave will be the {name}.")
+}
+
+fn Session.give_order(edit self, operand: Str) -> Text {
+  order = descriptions.parse_order(operand)
+    else fail refusal("Type order goat hill, order hill goat, order goat-hill or order hill-goat.")
+  @next_wave.order = order
+  "The next wave will write {order.example}."
 }
 
 fn Session.tour(self, operand: Str) -> Text {

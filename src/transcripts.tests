@@ -226,3 +226,13 @@ test "people takes one word, which isn't English" {
     That name is taken.
     """)
 }
+
+test "order takes one of four forms" {
+  check_transcript(3, """
+    > order backwards
+    Type order goat hill, order hill goat, order goat-hill or order hill-goat.
+
+    > order Goat-Hill
+    The next wave will write Goat-Hill.
+    """)
+}

@@ -135,8 +135,11 @@ fn World.next_people(edit self, calling: Calling?, described: Description) -> Pe
   var regions = Region.all.list()
   if not @settlers.is_empty() and @rng.chance(0.4) { regions.remove(@rng.below(regions.size)) }
 
+  var language = languages.invent(name, accent, @meanings(), edit @rng)
+  if described.order is some(order) { language.style = order.style() }
+
   var people = People {
-    language: languages.invent(name, accent, @meanings(), edit @rng),
+    language,
     accent,
     calling: calling else Calling.all[@rng.below(Calling.all.size)],
     year: (@settlers.last()?.year else founding_year) + @rng.between(70, 190),

@@ -182,3 +182,19 @@ test "naming a wave doesn't free its drawn name for a later one" (seed: Int) {
 
   expect later_waves[0] == later_waves[1]
 }
+
+test "an order takes the place of the drawn one, and the rest is drawn as before" (
+  seed: Int,
+  order: descriptions.Order,
+) {
+  var plain = World(seed)
+  plain.survey()
+  var ordered = copy plain
+  plain.settle(none)
+  ordered.settle(none, Description { order })
+
+  var expected = copy plain.settlers[0]
+  expected.language.style = order.style()
+  expect ordered.settlers[0] == expected
+  expect ordered.places.all(place => place.name()?.style == order.style())
+}

@@ -28,6 +28,37 @@ fn Accent.new(consonants: Str, endings: Str, vowels: Str) -> Accent {
   }
 }
 
+const min_consonants = 5
+const min_vowels = 2
+
+// Reads a list such as "l m n r th -n -r e a i", in which a hyphen marks an ending. Returns none if
+// it has anything else in it, or too few sounds.
+pub fn parse(typed: Str) -> Accent? {
+  var consonants = List<Sound>(), endings = List<Sound>(), vowels = List<Sound>()
+  for item in typed.lower_ascii().words() {
+    sound = try Sound.from_name(item.trim_prefix("-"))
+    if item.starts_with("-") {
+      if sound.is_vowel() { return none }
+      endings.push_unique(sound)
+    } else if sound.is_vowel() {
+      vowels.push_unique(sound)
+    } else {
+      consonants.push_unique(sound)
+    }
+  }
+
+  if consonants.size < min_consonants or vowels.size < min_vowels { return none }
+  Accent { consonants, endings, vowels }
+}
+
+// The sounds as the player would list them.
+pub fn Accent.written(self) -> Text {
+  items = @consonants.map(sound => "{sound.name}")
+    + @endings.map(sound => "-{sound.name}")
+    + @vowels.map(sound => "{sound.name}")
+  items.join(" ")
+}
+
 pub fn Accent.coin(self, syllables: Int, edit rng: random.Rng) -> List<Sound> {
   var word = List<Sound>()
   for syllable in 0..syllables {

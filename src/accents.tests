@@ -1,3 +1,5 @@
+import ./games
+
 fn said(accent: Int, word: Str) -> Text {
   sounds.spell(all[accent].adapt(sounds.read_english(word)))
 }
@@ -25,12 +27,30 @@ fn can_say(accent: Accent, word: [Sound]) -> Bool {
 
 test "a people can say whatever they borrow, clip or coin" (foreign: List<Sound>, seed: Int) {
   var rng = random.new(seed)
-  for accent in all {
+  for accent in all + [games.any_accent(edit rng)] {
     borrowed = accent.adapt(foreign)
     expect can_say(accent, borrowed)
     expect can_say(accent, accent.clip(borrowed, rng.between(1, 3)))
 
     own = accent.coin(rng.between(1, 3), edit rng)
     expect can_say(accent, own) and accent.adapt(own) == own
+  }
+}
+
+test "a list of sounds reads back as the accent that it was written from" (seed: Int) {
+  var rng = random.new(seed)
+  for accent in all + [games.any_accent(edit rng)] { expect parse(accent.written()) == accent }
+}
+
+// Each kind of sound keeps its own order, however the kinds are mixed.
+expect parse("u -TH  ng\ti -n kh u sh -th ch th ng") == Accent("ng kh sh ch th", "th n", "u i")
+
+expect parse("p t k m n a i {each("c", "q", "x", "ph", "ai", "-", "--n", "n-", "-e", "n,", "é")}")
+  is none
+
+test "any letter but c, q and x is a sound" {
+  for letter in "abdefghijklmnoprstuvwyz".chars {
+    accent = parse("ch kh ng sh th a i {letter}") else panic("{letter} was refused")
+    expect accent.written().words().has("{letter}")
   }
 }

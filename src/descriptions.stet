@@ -1,7 +1,8 @@
 // What the player has said of the next wave. Whatever is left out is left to chance.
+import ./accents { Accent }
 import ./names { Style }
 
-pub data Description { name: Text? = none, order: Order? = none }
+pub data Description { name: Text? = none, accent: Accent? = none, order: Order? = none }
 
 // The ways to write Goat Hill.
 pub table Order         | example: Str | is_head_first: Bool | is_hyphenated: Bool {

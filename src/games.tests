@@ -1,7 +1,10 @@
 // Plays whole games for tests to watch.
+import random
+import ./accents { Accent }
 import ./lineage { Step }
 import ./names { Name }
 import ./peoples { Calling, People }
+import ./sounds { Sound }
 import ./world { World }
 
 // There are few of these, so that they often collide, with each other and with the words added.
@@ -23,6 +26,19 @@ pub table Typed | text: Str {
 pub type Number = Int where 1 <= it <= 15
 pub type Namings = List<(Number, Typed)>
 pub type Waves = List<Calling> where it.size <= 4
+
+// Sounds that the player could give. There are often few, so that words and names collide.
+pub fn any_accent(edit rng: random.Rng) -> Accent {
+  vowels = Sound.all.filter(sound => sound.is_vowel())
+  consonants = Sound.all.filter(sound => not sound.is_vowel())
+  most = if rng.chance(0.5) { 5 } else { consonants.size }
+  sizes = [rng.between(5, most), rng.between(0, most), rng.between(2, vowels.size)]
+  Accent {
+    consonants: rng.sample(consonants, sizes[0]),
+    endings: rng.sample(consonants, sizes[1]),
+    vowels: rng.sample(vowels, sizes[2]),
+  }
+}
 
 // One naming, survey or wave. `people` is none unless it was a wave.
 pub data Move { before: World, after: World, people: People? }

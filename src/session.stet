@@ -1,4 +1,5 @@
 // Turns each line that the player types into a reply. It uses no ports.
+import ./accents
 import ./chart
 import ./descriptions { Description }
 import ./gazetteer
@@ -16,6 +17,7 @@ table Command | operand: Str | purpose: Str {
   survey      | ""           | "let the crew name all the places that are left"
   settle      | "[CALLING]"  | "bring the next wave of settlers"
   people      | "NAME"       | "name the next wave, as in people Sindar"
+  sounds      | "SOUNDS"     | "give their sounds, as in sounds l m n r th -n -r e a i"
   order       | "FORM"       | "say how they'd write Goat Hill, as in order hill-goat"
   guide       | "[PLACE]"    | "hear the local legend for a name, or take the whole tour"
   gazetteer   | "[PLACE]"    | "read the true descent of a name, or of them all"
@@ -79,6 +81,7 @@ fn Session.obey(edit self, verb: Str, operand: Str) -> Text {
     :survey => @survey()
     :settle => @settle(operand)
     :people => @name_people(operand)
+    :sounds => @give_sounds(operand)
     :order => @give_order(operand)
     :guide => @tour(operand)
     :gazetteer => @chosen(operand).map(place => gazetteer.entry(@history, place)).join("\n\n")
@@ -210,6 +213,16 @@ fn Session.name_people(edit self, operand: Str) -> Text {
   if @history.is_taken(name) { fail refusal("That name is taken.") }
   @next_wave.name = name
   wrap("The next wave will be the {name}.")
+}
+
+fn Session.give_sounds(edit self, operand: Str) -> Text {
+  accent = accents.parse(operand) else fail refusal(
+    "Give at least two vowels, and five consonants that begin a syllable. A sound is ch, kh, ng, "
+      + "sh, th or any letter but c, q and x. Put a hyphen before a consonant that ends a "
+      + "syllable, as in -n."
+  )
+  @next_wave.accent = accent
+  wrap("The next wave will have the sounds {accent.written()}.")
 }
 
 fn Session.give_order(edit self, operand: Str) -> Text {

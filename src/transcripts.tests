@@ -236,3 +236,35 @@ test "order takes one of four forms" {
     The next wave will write Goat-Hill.
     """)
 }
+
+test "sounds takes enough of the known sounds, and counts repeats once" {
+  check_transcript(3, """
+    > sounds p t k m a i
+    Give at least two vowels, and five consonants that begin a syllable. A sound
+    is ch, kh, ng, sh, th or any letter but c, q and x. Put a hyphen before a
+    consonant that ends a syllable, as in -n.
+
+    > sounds p t k m m -n a i
+    Give at least two vowels, and five consonants that begin a syllable. A sound
+    is ch, kh, ng, sh, th or any letter but c, q and x. Put a hyphen before a
+    consonant that ends a syllable, as in -n.
+
+    > sounds p t k m n a a
+    Give at least two vowels, and five consonants that begin a syllable. A sound
+    is ch, kh, ng, sh, th or any letter but c, q and x. Put a hyphen before a
+    consonant that ends a syllable, as in -n.
+
+    > sounds p t c m n a i
+    Give at least two vowels, and five consonants that begin a syllable. A sound
+    is ch, kh, ng, sh, th or any letter but c, q and x. Put a hyphen before a
+    consonant that ends a syllable, as in -n.
+
+    > sounds p t k m n -a i u
+    Give at least two vowels, and five consonants that begin a syllable. A sound
+    is ch, kh, ng, sh, th or any letter but c, q and x. Put a hyphen before a
+    consonant that ends a syllable, as in -n.
+
+    > sounds P t k m n n -n a i a
+    The next wave will have the sounds p t k m n -n a i.
+    """)
+}

@@ -125,7 +125,7 @@ fn World.next_people(edit self, calling: Calling?, described: Description) -> Pe
   claim identical(self, World { ..old self, spent_names: @spent_names, rng: @rng })
   claim could_have_learned(result, @settlers) and result.language.is_screened()
 
-  accent = @accents[@settlers.size % @accents.size]
+  accent = described.accent else @accents[@settlers.size % @accents.size]
   drawn_name = sounds.spell(languages.coin_unused(accent, 2, @spent_names, edit @rng))
   name = described.name else capitalize(drawn_name)
   @spent_names.add(drawn_name)

@@ -198,3 +198,29 @@ test "an order takes the place of the drawn one, and the rest is drawn as before
   expect ordered.settlers[0] == expected
   expect ordered.places.all(place => place.name()?.style == order.style())
 }
+
+test "a wave does with the player's sounds just what it would with its own" (seed: Int) {
+  var own = World(seed), rng = random.new(seed)
+  own.survey()
+  var given = copy own
+  accent = games.any_accent(edit rng)
+  own.accents[0] = accent
+  own.settle(none)
+  given.settle(none, Description { accent })
+  expect given.settlers == own.settlers and given.places == own.places
+}
+
+test "a wave whose sounds could spell English never draws that name" {
+  accent = accents.parse("l m n p t -ng -sh e i") else panic("those are enough")
+  var history = World(1), seed = 0
+  history.survey()
+  loop {
+    var dice = random.new(seed)
+    if sounds.spell(accent.coin(2, edit dice)) == "english" { break }
+    seed += 1
+  }
+
+  history.rng = random.new(seed)
+  history.settle(none, Description { accent })
+  expect history.settlers[0].language.name != "English"
+}

@@ -19,6 +19,7 @@ always give the same history.
 | `survey` | Lets the crew name the places that are left. |
 | `settle [CALLING]` | Brings the next wave. `traders` understand most, then `farmers`, `pilgrims` and `raiders`. Pilgrims mishear most. |
 | `people NAME` | Names the next wave. |
+| `word MEANING WORD` | Gives their word for a meaning. It sounds as it's spelled, with q and c (outside ch) as k, and x as ks. |
 | `sounds SOUNDS` | Gives their sounds: ch, kh, ng, sh, th, or any letter but c, q and x. A consonant begins syllables or, after a hyphen, ends them. It takes at least two vowels, and five consonants that begin syllables. |
 | `order FORM` | Says how they'd write Goat Hill: `goat hill`, `hill goat`, `goat-hill` or `hill-goat`. |
 | `guide [PLACE]` | Tells the local legend of a name, or of them all. |

@@ -1,8 +1,30 @@
 // What the player has said of the next wave. Whatever is left out is left to chance.
 import ./accents { Accent }
+import ./lexicons { Lexicon }
 import ./names { Style }
 
-pub data Description { name: Text? = none, accent: Accent? = none, order: Order? = none }
+pub data Description {
+  name: Text? = none,
+  words: Lexicon = Lexicon(),
+  accent: Accent? = none,
+  order: Order? = none,
+}
+
+// Reads a meaning and the word for it, and returns them in lower case. A meaning can't have an
+// apostrophe, since that's taken for somebody's name.
+pub fn parse_entry(typed: Str) -> (Text, Text)? {
+  (first, rest) = typed.cut_in(ascii_set(" \t"))
+  meaning = try names.parse_word(first)
+  spelling = try names.parse_word(try rest)
+  if meaning.contains("'") { return none }
+  (meaning.lower_ascii(), spelling.lower_ascii())
+}
+
+expect parse_entry(each("hill amon", "HILL: \t Amôn.", "'hill' ‘amon’", "hill - amon"))
+  == ("hill", "amon")
+
+expect parse_entry(each("", "hill-top", "hill-top amon", "hill amon-hen", "hill '", "o’er ar"))
+  is none
 
 // The ways to write Goat Hill.
 pub table Order         | example: Str | is_head_first: Bool | is_hyphenated: Bool {

@@ -1,15 +1,35 @@
 // A language is a word for each meaning, and a way of putting words together.
 import random
 import ./accents { Accent }
+import ./lexicons { Lexicon }
 import ./names { Part, Style }
 import ./screen { is_offensive }
 import ./sounds { Sound }
 import ./vocabulary
 
-pub data Language { name: Text, style: Style, words: Map<Text, List<Sound>> }
+// A coined word is spelled as it sounds. One that the player gave sounds as it's spelled.
+pub type Word = coined(List<Sound>) | given(Text)
+
+fn Word.spelling(self) -> Text {
+  match self {
+    :coined(said) => sounds.spell(said)
+    :given(spelling) => spelling
+  }
+}
+
+fn Word.sounds(self) -> List<Sound> {
+  match self {
+    :coined(said) => said
+    :given(spelling) => sounds.read_as_spelled(spelling)
+  }
+}
+
+pub data Language { name: Text, style: Style, words: Map<Text, Word> }
 
 pub spec fn Language.is_screened(self) -> Bool {
-  every _, word in @words { not is_offensive(sounds.spell(word)) }
+  every _, word in @words {
+    if word is :coined(said) { not is_offensive(sounds.spell(said)) }
+  }
 }
 
 // What the dredgers speak.
@@ -17,10 +37,19 @@ pub fn english() -> Language {
   Language { name: names.english_name, style: Style {}, words: Map() }
 }
 
-pub fn invent(take name: Text, accent: Accent, meanings: [Text], edit rng: random.Rng) -> Language {
+// A word is coined for every one of the `meanings`, even if a `given` one then takes its place, so
+// that the others come out as they would have.
+pub fn invent(
+  take name: Text,
+  accent: Accent,
+  meanings: [Text],
+  edit rng: random.Rng,
+  given: Lexicon = Lexicon(),
+) -> Language {
   claim result.is_screened()
 
-  var words = Map<Text, List<Sound>>(), spellings = Set<Text>()
+  var words = Map<Text, Word>()
+  var spellings = Set.of(given.spellings.values().map(spelling => names.letters_of(spelling)))
   for meaning in meanings {
     is_everyday = vocabulary.role(meaning) is some(:feature | :position | :little)
     word = coin_unused(
@@ -30,8 +59,10 @@ pub fn invent(take name: Text, accent: Accent, meanings: [Text], edit rng: rando
       edit rng,
     )
     spellings.add(sounds.spell(word))
-    words[meaning] = word
+    words[meaning] = :coined(word)
   }
+
+  for meaning, spelling in given.spellings { words[meaning] = :given(spelling) }
 
   style = Style { is_head_first: rng.chance(0.4), is_hyphenated: rng.chance(0.3) }
   Language { name, style, words }
@@ -60,8 +91,8 @@ pub fn Language.word(self, meaning: Str) -> Part {
   claim result.meaning == meaning and result.language == @name and not result.is_fossil
 
   if @name == names.english_name { return Part { ..names.english(meaning), meaning } }
-  said = @words.get(meaning) else panic("a language has a word for all that its people can mean")
-  Part { spelling: sounds.spell(said), sounds: said, meaning, language: @name }
+  word = @words.get(meaning) else panic("a language has a word for all that its people can mean")
+  Part { spelling: word.spelling(), sounds: word.sounds(), meaning, language: @name }
 }
 
 test "no two meanings share a word, even when there are thousands" {
@@ -70,4 +101,19 @@ test "no two meanings share a word, even when there are thousands" {
   language = invent("Test", each(accents.all), meanings, edit rng)
   expect Set.of(meanings.map(meaning => language.word(meaning).spelling)).size == meanings.size
   expect not meanings.any(meaning => is_offensive(language.word(meaning).spelling))
+}
+
+test "a coined word that equals one of the player's is coined afresh" (seed: Int) {
+  accent = each(accents.all)
+  meanings = vocabulary.roles.keys()
+  var rng = random.new(seed), given = Lexicon()
+  drawn = invent("Test", accent, meanings, edit rng).word("goat").spelling
+  meaning = each("baby", "hill", "zeppelin")
+  spelling = each(drawn, "{drawn[..1]}'{drawn[1..]}")
+  given.give(meaning, spelling)
+
+  rng = random.new(seed)
+  language = invent("Test", accent, meanings, edit rng, given)
+  expect language.word(meaning).spelling == spelling
+  expect language.words.count((_, word) => word.spelling().replace("'", "") == drawn) == 1
 }

@@ -4,8 +4,14 @@ import ./adoption
 // A language in which only the given words sound like anything in these tests.
 fn speaking(words: [(Str, Str)], is_head_first: Bool = false) -> Language {
   var language = settlers(0, is_head_first).language
-  for meaning in language.words.keys() { language.words[meaning] = sounds.read_plainly("yuyuyuyu") }
-  for (meaning, spelling) in words { language.words[meaning] = sounds.read_plainly(spelling) }
+  for meaning in language.words.keys() {
+    language.words[meaning] = :coined(sounds.read_plainly("yuyuyuyu"))
+  }
+
+  for (meaning, spelling) in words {
+    language.words[meaning] = :coined(sounds.read_plainly(spelling))
+  }
+
   language
 }
 
@@ -30,4 +36,10 @@ test "the end of a borrowed name can survive a mistake about the rest" {
   name = adoption.borrow(names.parse("Goat Landing"), settlers(1))
   mistaken = mishear(name, speaking([("owl", "kod")])) else panic("god sounds like kod")
   expect mistaken.written() == "Kod Landin" and mistaken.gloss() == "owl"
+}
+
+test "the player's word is heard by its sound, and keeps its spelling" {
+  var language = speaking([])
+  language.words["bishop"] = :given("qo'dil")
+  expect heard("Goat Hill", language) == "Qo'dil 'bishop'"
 }

@@ -29,15 +29,17 @@ pub fn People.is_called(self, name: Str) -> Bool {
   names.letters_of(@language.name) == names.letters_of(name)
 }
 
-// Picks up some of a language. They never learn a word that they have no word of their own for.
-pub fn People.learn(edit self, foreign: Str, edit rng: random.Rng) {
+// Picks up a language's words for some of these meanings. They never learn a word that they have no
+// word of their own for.
+pub fn People.learn(edit self, foreign: Str, meanings: [Text], edit rng: random.Rng) {
+  proved require every meaning in meanings { @language.words.has(meaning) }
   claim identical(self, People { ..old self, learned: @learned })
   claim every (language, meaning) in @learned {
     (old @learned).has((language, meaning))
       or (language == foreign and @language.words.has(meaning))
   }
 
-  for meaning, _ in @language.words {
+  for meaning in meanings {
     if rng.chance(@calling.fluency) { @learned.add((foreign, meaning)) }
   }
 }

@@ -12,21 +12,22 @@ import ./prose { capitalize, wrap }
 import ./reports
 import ./world { World }
 
-table Command | operand: Str | purpose: Str {
-  name        | "WORDS"      | "name this place anything you like, or pick a, b or c"
-  survey      | ""           | "let the crew name all the places that are left"
-  settle      | "[CALLING]"  | "bring the next wave of settlers"
-  people      | "NAME"       | "name the next wave, as in people Sindar"
-  sounds      | "SOUNDS"     | "give their sounds, as in sounds l m n r th -n -r e a i"
-  order       | "FORM"       | "say how they'd write Goat Hill, as in order hill-goat"
-  guide       | "[PLACE]"    | "hear the local legend for a name, or take the whole tour"
-  gazetteer   | "[PLACE]"    | "read the true descent of a name, or of them all"
-  glossary    | "[PEOPLE]"   | "list a wave's words, or the latest wave's"
-  walk        | "[PLACE]"    | "go to a place, or to the next one"
-  look        | ""           | "see where you're standing"
-  map         | ""           | "draw the island, and list its names"
-  help        | ""           | "show this list"
-  quit        | ""           | "leave the island"
+table Command | operand: Str   | purpose: Str {
+  name        | "WORDS"        | "name this place anything you like, or pick a, b or c"
+  survey      | ""             | "let the crew name all the places that are left"
+  settle      | "[CALLING]"    | "bring the next wave of settlers"
+  people      | "NAME"         | "name the next wave, as in people Sindar"
+  word        | "MEANING WORD" | "give their word for a meaning, as in word hill amon"
+  sounds      | "SOUNDS"       | "give their sounds, as in sounds l m n r th -n -r e a i"
+  order       | "FORM"         | "say how they'd write Goat Hill, as in order hill-goat"
+  guide       | "[PLACE]"      | "hear the local legend for a name, or take the whole tour"
+  gazetteer   | "[PLACE]"      | "read the true descent of a name, or of them all"
+  glossary    | "[PEOPLE]"     | "list a wave's words, or the latest wave's"
+  walk        | "[PLACE]"      | "go to a place, or to the next one"
+  look        | ""             | "see where you're standing"
+  map         | ""             | "draw the island, and list its names"
+  help        | ""             | "show this list"
+  quit        | ""             | "leave the island"
 }
 
 // A command that can't be carried out, and so has changed nothing.
@@ -81,6 +82,7 @@ fn Session.obey(edit self, verb: Str, operand: Str) -> Text {
     :survey => @survey()
     :settle => @settle(operand)
     :people => @name_people(operand)
+    :word => @give_word(operand)
     :sounds => @give_sounds(operand)
     :order => @give_order(operand)
     :guide => @tour(operand)
@@ -213,6 +215,16 @@ fn Session.name_people(edit self, operand: Str) -> Text {
   if @history.is_taken(name) { fail refusal("That name is taken.") }
   @next_wave.name = name
   wrap("The next wave will be the {name}.")
+}
+
+fn Session.give_word(edit self, operand: Str) -> Text {
+  (meaning, spelling) = descriptions.parse_entry(operand)
+    else fail refusal("Type word, one English word and theirs for it, as in word hill amon.")
+  @next_wave.words.give(meaning, spelling) catch clash {
+    fail refusal("They already say {clash.spelling} for '{clash.meaning}'.")
+  }
+
+  wrap("The next wave will say {spelling} for '{meaning}'.")
 }
 
 fn Session.give_sounds(edit self, operand: Str) -> Text {

@@ -155,3 +155,32 @@ test "capitals and apostrophes don't make a taken name free, and a refusal chang
   expect game.answer("people {each("qara", "QAR'A", "Kéje", "Eng'lish")}") == "That name is taken."
   expect game.answer("settle").contains(" The Uti come as ")
 }
+
+test "a word for a meaning that isn't on the island changes nothing but the glossary" (seed: Int) {
+  var plain = Session.new(seed), given = Session.new(seed)
+  _ = given.answer("word zeppelin awyrlong")
+  for line in ["survey", "settle", "settle", "gazetteer", "guide", "glossary"] {
+    expect given.answer(line) == plain.answer(line)
+  }
+
+  expect given.answer("glossary {given.history.settlers[0].language.name}").contains("awyrlong")
+}
+
+test "a description outlasts a settle that's refused, and is all used up by one that isn't" {
+  var game = Session.new(7)
+  for line in ["people Sindar", "word hill amon", "sounds l m n r s a i", "order hill goat"] {
+    _ = game.answer(line)
+  }
+
+  described = game.next_wave
+  for line in [
+    "settle", "survey", "settle tourists", "people", "word creek amon", "sounds", "order",
+  ] {
+    _ = game.answer(line)
+    expect game.next_wave == described
+  }
+
+  _ = game.answer("settle")
+  expect game.history.settlers[0].language.word("hill").spelling == "amon"
+  expect game.next_wave == Description {}
+}

@@ -82,6 +82,14 @@ pub fn read_plainly(spelling: Str) -> List<Sound> {
   sounds
 }
 
+// Reads a word that the player gave a wave, which is in lower case. It has no silent letters.
+pub fn read_as_spelled(word: Str) -> List<Sound> {
+  letters = word.replace("'", "").replace("q", "k").replace("x", "ks")
+
+  // The capital keeps the c of ch from becoming k.
+  read_plainly(letters.replace("ch", "Ch").replace("c", "k").lower_ascii())
+}
+
 // These are applied in order, to a word that has a space at each end. A capital stands for a letter
 // that later rules must leave alone.
 const respellings: List<(Text, Text)> = [

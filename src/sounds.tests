@@ -30,3 +30,12 @@ fn slow_distance(a: [Sound], b: [Sound]) -> Int {
 test "the distance is that of the cheapest changes" (a: Word, b: Word) {
   expect distance(a, b) == slow_distance(a, b)
 }
+
+expect ["quix", "cecch", "ka'el", "knee", "bryn", "t'h"].map(read_as_spelled) == [
+  [:k, :u, :i, :k, :s],
+  [:k, :e, :k, :ch],
+  [:k, :a, :e, :l],
+  [:k, :n, :e, :e],
+  [:b, :r, :y, :n],
+  [:th],
+]

@@ -268,3 +268,326 @@ test "sounds takes enough of the known sounds, and counts repeats once" {
     The next wave will have the sounds p t k m n -n a i.
     """)
 }
+
+test "word takes a meaning and a word that no other meaning has" {
+  check_transcript(3, """
+    > word hill
+    Type word, one English word and theirs for it, as in word hill amon.
+
+    > word hill amon hen
+    Type word, one English word and theirs for it, as in word hill amon.
+
+    > word Mabel's mab
+    Type word, one English word and theirs for it, as in word hill amon.
+
+    > word hill 7
+    Type word, one English word and theirs for it, as in word hill amon.
+
+    > word hill ka'el
+    The next wave will say ka'el for 'hill'.
+
+    > word creek Kael
+    They already say ka'el for 'hill'.
+
+    > word hill kael
+    The next wave will say kael for 'hill'.
+    """)
+}
+
+test "settlers translate with the latest word given for each meaning" {
+  check_transcript(2, """
+    > name Goat Hill
+
+    > word goat gafr
+    The next wave will say gafr for 'goat'.
+
+    > word hill tor
+    The next wave will say tor for 'hill'.
+
+    > word Hill Brŷn
+    The next wave will say bryn for 'hill'.
+
+    > word creek tor
+    The next wave will say tor for 'creek'.
+
+    > word zeppelin awyrlong
+    The next wave will say awyrlong for 'zeppelin'.
+
+    > order hill-goat
+    The next wave will write Hill-Goat.
+
+    > survey
+
+    > settle farmers
+    YEAR 176. The Mogka come as farmers, and settle the whole island. They learn
+    as much as can be learned over a fence.
+
+    The West End
+    1.  Goat Hill > Bryn-Gafr (translated: 'goat hill')
+    2.  Midnight Landing > Midnalandin (borrowed) > Ig-Midnalandin ('landing'
+        added again)
+    3.  Map Creek > Tor-Abe (translated: 'map creek')
+    4.  Heron Marsh > Heronmar (borrowed) > Nos-Heronmar ('marsh' added again)
+    5.  Loud Frog Creek > Loferkerik (borrowed)
+
+    The Midlands
+    6.  Seal Landing > Silandin (borrowed) > Ig-Silandin ('landing' added again)
+    7.  Burnt Ladder Hill > Bryn-Hegu-Gin (translated: 'burnt ladder hill')
+    8.  Angry Goose Marsh > Anrigusmar (borrowed) > Nos-Anrigusmar ('marsh' added
+        again)
+    9.  Oar Landing > Orlandin (borrowed)
+    10. Salt Creek > Tor-Duthu (translated: 'salt creek')
+
+    The East End
+    11. Little Boot Creek > Tor-Lolis-Ed (translated: 'little boot creek')
+    12. Proud Cat Landing > Berkadlandin (borrowed) > Ber-Kadon-Don (mistaken for
+        their own 'sword smoke')
+    13. Ghost Marsh > Gosmar (borrowed)
+    14. Hope Hill > Bryn-Hithel (translated: 'hope hill')
+    15. Great Boot Creek > Budkerik (borrowed)
+
+    Type settle for another wave, or guide to visit centuries later.
+
+    > gazetteer 1
+    1.  Bryn-Gafr, a hill in the West End
+        Year 1     Goat Hill. From the dredgers' log: "The wind takes the
+                   captain's hat, and it is last seen heading out to sea."
+        Year 176   Bryn-Gafr. The Mogka know the English for 'goat' and 'hill',
+                   and translate it.
+        In all: bryn (Mogka 'hill') + gafr (Mogka 'goat').
+    """)
+}
+
+test "having a word doesn't teach settlers the locals' word for it" {
+  check_transcript(40, """
+    > name Goat Hill
+
+    > people Cymry
+    The next wave will be the Cymry.
+
+    > word goat gafr
+    The next wave will say gafr for 'goat'.
+
+    > word hill bryn
+    The next wave will say bryn for 'hill'.
+
+    > survey
+
+    > settle raiders
+    YEAR 164. The Cymry come as raiders, and settle the whole island. They ask
+    each name once, of someone who is running away.
+
+    The West End
+    1.  Goat Hill > Gotoshir (borrowed) > Bryn Gotoshir ('hill' added again)
+    2.  Heron Marsh > Sheronmar (borrowed)
+    3.  Bee Hill > Bishir (borrowed)
+    4.  Salt Creek > Zarkorik (borrowed)
+    5.  Pig Landing > Biklandin (borrowed) > Bish Biklandin ('landing' added
+        again)
+
+    The Midlands
+    6.  Angry Eel Creek > Anirkorik (borrowed) > Alo Rik (mistaken for their own
+        'hungry mule')
+    7.  Ghost Marsh > Goshmar (borrowed)
+    8.  Lost Hat Hill > Loshatoshir (borrowed)
+    9.  Tear Landing > Tirlandin (borrowed) > Chiren Dun (mistaken for their own
+        'egg grandmother')
+    10. Hat Hill > Shatoshir (borrowed)
+
+    The East End
+    11. Rat Landing > Ratolandin (borrowed)
+    12. Faithful Dog Point > Vadokboin (borrowed)
+    13. Sailor Creek > Zaikorik (borrowed)
+    14. Upper Crow Hill > Koroshir (borrowed) > Gorshar (mistaken for their own
+        'secret')
+    15. Lower Crow Hill > Koroshir (borrowed)
+
+    Type settle for another wave, or guide to visit centuries later.
+
+    > gazetteer 1
+    1.  Bryn Gotoshir, a hill in the West End
+        Year 1     Goat Hill. From the dredgers' log: "You put up a ladder to see
+                   farther, and come down just before the lightning."
+        Year 164   Gotoshir. The Cymry don't know the English for 'goat' and
+                   'hill', and keep the sound.
+                   Bryn Gotoshir. The Cymry add their own bryn 'hill', to a name
+                   that says so already.
+        In all: bryn (Cymry 'hill') + goto (English 'goat') + shir (English
+        'hill'). It says 'hill' twice.
+    """)
+}
+
+test "names that the player's words make the same are told apart with them" {
+  check_transcript(22, """
+    > name Goat Hill
+
+    > name Cat Creek
+
+    > word goat ka
+    The next wave will say ka for 'goat'.
+
+    > word hill ramon
+    The next wave will say ramon for 'hill'.
+
+    > word cat kar
+    The next wave will say kar for 'cat'.
+
+    > word creek amon
+    The next wave will say amon for 'creek'.
+
+    > word upper ar
+    The next wave will say ar for 'upper'.
+
+    > word lower nu
+    The next wave will say nu for 'lower'.
+
+    > order goat hill
+    The next wave will write Goat Hill.
+
+    > survey
+
+    > settle traders
+    YEAR 184. The Kolo come as traders, and settle the whole island. They pick up
+    the local speech as quickly as the local debts.
+
+    The West End
+    1.  Goat Hill > Ka Ramon (translated: 'goat hill') > Ar Ka Ramon ('upper'
+        added, to tell it apart)
+    2.  Cat Creek > Kar Amon (translated: 'cat creek') > Nu Kar Amon ('lower'
+        added, to tell it apart)
+    3.  Sad Cook Landing > Thonal Mani Dathi (translated: 'sad cook landing')
+    4.  Ring Creek > Pon Amon (translated: 'ring creek')
+    5.  Quick Cheese Hill > Wipi Bis Ramon (translated: 'quick cheese hill')
+
+    The Midlands
+    6.  Sailor Creek > Basi Amon (translated: 'sailor creek')
+    7.  Rum Landing > Non Dathi (translated: 'rum landing')
+    8.  Smoke Point > Point (cut short) > Ther (translated: 'point')
+    9.  Mud Creek > Rale Amon (translated: 'mud creek')
+    10. Hat Hill > Veder Ramon (translated: 'hat hill')
+
+    The East End
+    11. Faithful Dog Point > Atho Gan Ther (translated: 'faithful dog point')
+    12. Blue Creek > Nipa Amon (translated: 'blue creek')
+    13. Hope Hill > Pod Ramon (translated: 'hope hill')
+    14. Sleepy Seal Landing > Thothi Epad Dathi (translated: 'sleepy seal
+        landing')
+    15. Honey Hill > Theththan Ramon (translated: 'honey hill')
+
+    Type settle for another wave, or guide to visit centuries later.
+
+    > gazetteer 1
+    1.  Ar Ka Ramon, a hill in the West End
+        Year 1     Goat Hill. From the dredgers' log: "The doctor lies down for a
+                   moment, and wakes to find the moon up and everyone gone."
+        Year 184   Ka Ramon. The Kolo know the English for 'goat' and 'hill', and
+                   translate it.
+                   Ar Ka Ramon. It has the same name as no. 2. The Kolo add
+                   'upper', because it stands higher.
+        In all: ar (Kolo 'upper') + ka (Kolo 'goat') + ramon (Kolo 'hill').
+
+    > gazetteer 2
+    2.  Nu Kar Amon, a point in the West End
+        Year 1     Cat Creek. From the dredgers' log: "You point out to sea with
+                   your bread, and a gull accepts it."
+        Year 184   Kar Amon. The Kolo know the English for 'cat' and 'creek', and
+                   translate it.
+                   Nu Kar Amon. It has the same name as no. 1. The Kolo add
+                   'lower', because it lies lower.
+        In all: nu (Kolo 'lower') + kar (Kolo 'cat') + amon (Kolo 'creek').
+    """)
+}
+
+test "the player's words aren't screened, but borrowings of them are" {
+  check_transcript(39, """
+    > name Fox Hill
+
+    > people Q'ara
+    The next wave will be the Q'ara.
+
+    > word fox quix
+    The next wave will say quix for 'fox'.
+
+    > word hill cunig
+    The next wave will say cunig for 'hill'.
+
+    > order goat hill
+    The next wave will write Goat Hill.
+
+    > survey
+
+    > settle traders
+    YEAR 131. The Q'ara come as traders, and settle the whole island. They pick up
+    the local speech as quickly as the local debts.
+
+    The West End
+    1.  Fox Hill > Quix Cunig (translated: 'fox hill')
+    2.  Cook Hill > Na Cunig (translated: 'cook hill')
+    3.  Burnt Beard Point > Burbirpoin (borrowed)
+    4.  Crab Landing > Karalanding (borrowed)
+    5.  Bucket Creek > Nur Pu (translated: 'bucket creek')
+
+    The Midlands
+    6.  Early Baby Landing > Bosu Hitjong Hi (translated: 'early baby landing')
+    7.  Lonely Bee Hill > Lonebihir (borrowed) > Lan Abi Hir (mistaken for their
+        own 'crown poet')
+    8.  Rum Landing > Ginu Hi (translated: 'rum landing')
+    9.  Bitter Tea Creek > Bitikarik (borrowed)
+    10. Patient Heron Marsh > Patheronmar (borrowed)
+
+    The East End
+    11. Loud Frog Creek > Ejo Botgi Pu (translated: 'loud frog creek')
+    12. Brother Hill > Ribe Cunig (translated: 'brother hill')
+    13. Sleepy Seal Landing > Epe Ur Hi (translated: 'sleepy seal landing')
+    14. Hope Hill > Ede Cunig (translated: 'hope hill')
+    15. Goose Marsh > Jo Ruk (translated: 'goose marsh')
+
+    Type settle for another wave, or guide to visit centuries later.
+
+    > settle raiders
+    YEAR 257. The Findo come as raiders, and settle the West End and the East End.
+    They ask each name once, of someone who is running away.
+
+    The West End
+    1.  Quix Cunig > Kuikunag (borrowed) > Kuikunag Fa ('hill' added again)
+    2.  Na Cunig > Nakunag (borrowed) > Nakunag Fa ('hill' added again)
+    3.  Burbirpoin > Burbirboin (borrowed) > Burbirboin Lel ('point' added again)
+    4.  Karalanding > Karalandin (borrowed) > Karalandin Nu ('landing' added
+        again)
+    5.  Nur Pu > Nurbu (borrowed) > Nurbu Nal ('creek' added again)
+
+    The East End
+    11. Ejo Botgi Pu > Edbodgibu (borrowed) > Edbodgibu Nal ('creek' added again)
+    12. Ribe Cunig > Ribekunag (borrowed)
+    13. Epe Ur Hi > Ebeurhi (borrowed)
+    14. Ede Cunig > Edekunag (borrowed)
+    15. Jo Ruk > Doruk (borrowed)
+
+    Type settle for another wave, or guide to visit centuries later.
+
+    > gazetteer 1
+    1.  Kuikunag Fa, a hill in the West End
+        Year 1     Fox Hill. From the dredgers' log: "You put up a ladder to see
+                   farther, and come down just before the lightning."
+        Year 131   Quix Cunig. The Q'ara know the English for 'fox' and 'hill',
+                   and translate it.
+        Year 257   Kuikunag. The Findo don't know the Q'ara for 'hill', and keep
+                   the sound.
+                   Kuikunag Fa. The Findo add their own fa 'hill', to a name that
+                   says so already.
+        In all: kui (Q'ara 'fox') + kunag (Q'ara 'hill') + fa (Findo 'hill'). It
+        says 'hill' twice.
+
+    > guide 1
+    YEAR 557. Your guide, who is Findo and has lived here always, raises an
+    umbrella.
+
+    1.  Kuikunag Fa, a hill in the West End
+        "Fa is Findo for 'hill'. In the old speech, Kuikunag meant a millstone.
+        Over on the mainland, a jealous giantess lost at cards and threw the
+        Kuikunag clean across the sea. This is where it came down, and the grass
+        has grown over it since. Nobody has ever proved otherwise."
+
+    For the truth, type gazetteer.
+    """)
+}

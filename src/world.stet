@@ -135,7 +135,9 @@ fn World.next_people(edit self, calling: Calling?, described: Description) -> Pe
   var regions = Region.all.list()
   if not @settlers.is_empty() and @rng.chance(0.4) { regions.remove(@rng.below(regions.size)) }
 
-  var language = languages.invent(name, accent, @meanings(), edit @rng)
+  // The player's words may be for other meanings too, but there's nobody to learn those from.
+  meanings = @meanings()
+  var language = languages.invent(name, accent, meanings, edit @rng, described.words)
   if described.order is some(order) { language.style = order.style() }
 
   var people = People {
@@ -149,7 +151,7 @@ fn World.next_people(edit self, calling: Calling?, described: Description) -> Pe
   for local in Set.of(regions.map(region => @language_of(region))) {
     invariant people.regions == regions and could_have_learned(people, @settlers)
 
-    people.learn(local, edit @rng)
+    people.learn(local, meanings, edit @rng)
   }
 
   people

@@ -1,0 +1,40 @@
+// The words that the player has given a wave.
+import ./names { letters_of }
+
+pub type Lexicon {
+  // Each meaning's word, as the player spelled it.
+  pub readonly spellings: Map<Text, Text> = Map(),
+  // The way back, from a word's letters to its meaning.
+  meanings: Map<Text, Text> = Map(),
+}
+
+pub fn Lexicon.new() -> Lexicon { Lexicon {} }
+
+// The word has been given already, with this spelling, for this other meaning.
+pub data Clash { meaning: Text, spelling: Text }
+
+// Replaces any word that the meaning had, which is then free for another.
+pub fn Lexicon.give(edit self, meaning: Str, spelling: Str) {
+  letters = letters_of(spelling)
+  if @meanings.get(letters) is some(other) and other != meaning {
+    fail Clash {
+      meaning: other,
+      spelling: @spellings.get(other) else panic("the way back leads to a word"),
+    }
+  }
+
+  if @spellings.get(meaning) is some(replaced) { @meanings.swap_remove(letters_of(replaced)) }
+  @spellings[meaning] = spelling
+  @meanings[letters] = meaning
+}
+
+test "a word has one meaning at a time" {
+  var given = Lexicon()
+  given.give("hill", "ka'el")
+  expect given.give("creek", "kael") fails Clash { meaning: "hill", spelling: "ka'el" }
+  given.give("hill", "kael")
+  expect given.give("creek", "k'ael") fails Clash { meaning: "hill", spelling: "kael" }
+  given.give("hill", "amon")
+  given.give("creek", "kael")
+  expect given.spellings == Map.of_pairs([("hill", "amon"), ("creek", "kael")])
+}

@@ -13,10 +13,16 @@ pub fn page(people: People, places: [Place]) -> Text {
   var others = List<Text>()
   for meaning in language.words.keys().sorted() {
     spelling = language.word(meaning).spelling
-    if uses.get(meaning) is some(numbers) {
-      lines.push(
-        indented("{meaning}: {spelling}, in {listed(numbers.map(number => "no. {number}"))}")
-      )
+    is_given = language.words.get(meaning) is some(:given(_))
+    numbers = uses.get(meaning)
+    if is_given or numbers is not none {
+      var line = "{meaning}: {spelling}"
+      if is_given { line.add(" (yours)") }
+      if numbers is some(found) {
+        line.add(", in {listed(found.map(number => "no. {number}"))}")
+      }
+
+      lines.push(indented(line))
     } else {
       others.push("{meaning}={spelling}")
     }

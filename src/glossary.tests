@@ -1,5 +1,7 @@
+import ./descriptions { Description }
 import ./games { Move, Namings, Waves, in_a_row, on_one_line }
 import ./names
+import ./vocabulary
 import ./world { World }
 
 // Searches every name for every word, where the glossary goes through the names once.
@@ -54,4 +56,14 @@ test "a place is listed once, however often its name has the word" {
   expect page(people, history.places).contains(
     "\n    zeppelin: {people.language.word("zeppelin").spelling}, in no. 1\nOther words: "
   )
+}
+
+test "there are no other words if the player gave them all" {
+  var history = World(7), described = Description {}
+  for meaning, _ in vocabulary.roles { described.words.give(meaning, "{meaning}o") }
+  history.survey()
+  history.settle(none, described)
+  printed = page(history.settlers[0], history.places)
+  expect printed.count("(yours)") == vocabulary.roles.size
+  expect printed.ends_with("\n    wool: woolo (yours)")
 }

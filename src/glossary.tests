@@ -18,10 +18,11 @@ fn slow_page(people: People, history: World) -> Text {
     }
 
     spelling = language.word(meaning).spelling
-    if found.is_empty() {
-      others.add(" {meaning}={spelling}")
-    } else {
-      text.add(" {meaning}: {spelling}, in {in_a_row(found)}")
+    match (language.words.get(meaning) is some(:given(_)), found.is_empty()) {
+      (true, true) => text.add(" {meaning}: {spelling} (yours)")
+      (true, false) => text.add(" {meaning}: {spelling} (yours), in {in_a_row(found)}")
+      (false, false) => text.add(" {meaning}: {spelling}, in {in_a_row(found)}")
+      (false, true) => others.add(" {meaning}={spelling}")
     }
   }
 

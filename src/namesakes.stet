@@ -24,7 +24,8 @@ pub spec fn are_all_apart(places: [Place]) -> Bool {
 }
 
 // One round is nearly always enough. Another follows only if a place's ground gave it a name that a
-// neighbour already had, and since no two neighbours share a ground, that can't go on.
+// neighbour already had, and since no two neighbours share a ground, that can't go on. That needs
+// the language to have a different word for each ground.
 pub fn tell_apart(edit places: [Place], language: Language) {
   proved require are_distinct(places) and are_all_true(places)
   claim are_all_apart(places) and are_all_true(places)

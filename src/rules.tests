@@ -1,9 +1,12 @@
 // Plays whole games, and checks the rules in NOTES.md against the record. The checks are written
 // from the rules' words, and don't use the code that enforces them.
+import random
 import ./accents
 import ./adoption
-import ./games { Namings, Typed, Waves }
-import ./island { Site }
+import ./descriptions { Description }
+import ./distinctions { Comparison }
+import ./games { Move, Namings, Typed, Waves }
+import ./island { Ground, Site }
 import ./lineage { Step }
 import ./names { Name, Part, Style }
 import ./peoples { Calling, People }
@@ -107,12 +110,25 @@ fn check_mistake(found: Name, made: Name, people: People) {
   expect 4 * sounds.distance(heard, said) <= 5 * heard.size
 }
 
+// Blanks the words that the player gave a wave, but not a borrowing of one.
+fn without_given_words(take name: Name, history: World) -> Name {
+  for edit part in name.parts {
+    people =
+      history.settlers.first_where(people => people.language.name == part.language) else continue
+    is_given = people.language.words.get(part.meaning) is some(:given(_))
+    if is_given and not part.is_fossil { part.spelling = "?" }
+  }
+
+  name
+}
+
 fn check_step(history: World, place: Place, before: Name, step: Step) {
   people = history.settlers.first_where(people => people.language.name == step.by)
   meanings_before = before.parts.map(part => part.meaning)
   meanings = step.name.parts.map(part => part.meaning)
   if people is some(settlers) {
-    expect not has_run(step.name.written()) and not has_run(settlers.language.name)
+    expect not has_run(without_given_words(step.name, history).written())
+      and not has_run(settlers.language.name)
     for part in step.name.parts {
       is_new = not part.is_fossil and not before.parts.has(part)
       if is_new { expect part == settlers.language.word(part.meaning) }
@@ -186,8 +202,76 @@ fn check_rules(history: World, earlier: [Place]) {
   }
 }
 
+// The wave is as the player described it, and so is every word that it put in a name. Which vowels
+// of a borrowing the screen may change is up to `check_borrowing`.
+fn check_description(move: Move) {
+  people = move.people else return
+  described = move.described
+  language = people.language
+  if described.name is some(name) { expect language.name == name }
+  if described.order is some(order) { expect language.style == order.style() }
+  if described.accent is some(accent) { expect people.accent == accent }
+  own = people.accent.consonants + people.accent.endings + people.accent.vowels
+
+  given = described.words.spellings
+  expect given.all((meaning, _) => language.words.has(meaning))
+  var spellings = Set<Text>()
+  for meaning, word in language.words {
+    part = language.word(meaning)
+    spellings.add(part.spelling.replace("'", ""))
+    if given.get(meaning) is some(spelling) {
+      expect part.spelling == spelling and word is :given(_)
+    } else {
+      expect part.sounds.all(sound => own.has(sound)) and word is :coined(_)
+    }
+  }
+
+  expect spellings.size == language.words.size
+  for at in 0..15 {
+    for event in move.events(at) {
+      for part in event.step.name.parts {
+        if event.step.change is :borrowed {
+          expect part.sounds.all(sound => own.has(sound) or sound is :a | :i)
+        } else if part.language == language.name and given.get(part.meaning) is some(spelling) {
+          expect part.spelling == spelling
+        }
+      }
+    }
+  }
+}
+
 fn play(seed: Int, namings: Namings, waves: [Calling]) {
-  games.play(seed, namings, waves, move => check_rules(move.after, move.before.places))
+  games.play(seed, namings, waves, move => {
+    check_rules(move.after, move.before.places)
+    check_description(move)
+  })
+}
+
+test "settlers put the player's words to every use" {
+  var uses = Set<Text>()
+  games.play_samples(move => {
+    check_description(move)
+    for at in 0..15 {
+      for event in move.events(at) {
+        has_given_word = event.step.name.parts.any(part => {
+          part.language == event.step.by
+            and move.described.words.spellings.has(part.meaning)
+            and not event.found.parts.has(part)
+        })
+
+        if not has_given_word { continue }
+        uses.add(match event.step.change {
+          :translated => "translate"
+          :extended(_) => "add"
+          :distinguished(..) => "tell apart"
+          :mistaken => "mistake"
+          :borrowed | :shortened(_) => panic("that adds no word of their own")
+        })
+      }
+    }
+  })
+
+  expect uses.keys().sorted() == ["add", "mistake", "tell apart", "translate"]
 }
 
 test "the rules hold after every naming and every wave" (
@@ -215,6 +299,30 @@ test "telling apart finishes, however many rounds it takes" (seed: Int, starts: 
     history.name_place(at, names.parse("{grounds} {Typed.everywhere.text}"))
     check_rules(history, earlier)
   }
+}
+
+// Any two of these words can be run together either way round, so that gaining one often makes a
+// neighbour's name.
+test "telling apart finishes when the player's words are all alike" (
+  seed: Int,
+  starts: [Lenders; 5],
+) {
+  var history = World(seed), rng = random.new(seed), described = Description {}
+  for at, lenders in starts {
+    grounds = lenders.map(lender => history.places[lender].site.ground.name).join(" ")
+    history.name_place(at, names.parse("{grounds} {Typed.everywhere.text}"))
+  }
+
+  history.survey()
+  var grounds = Ground.all.map(ground => "{ground.name}")
+  rng.shuffle(edit grounds)
+  for at, meaning in grounds + Comparison.all.map(comparison => "{comparison.name}") {
+    described.words.give(meaning, "a".repeat(at + 1))
+  }
+
+  earlier = history.places
+  history.settle(:traders, described)
+  check_rules(history, earlier)
 }
 
 test "the rules hold after many waves" { play(1, [], Calling.all.repeat(8)) }
@@ -293,6 +401,17 @@ test "a history depends on the seed and what's done, and not on what's looked at
 test "whatever is typed, the game goes on" (name: Text, operand: Text) {
   var game = Session(7)
   for line in [name, "name {name}", "survey", "settle", "guide {operand}", "guide", "gazetteer"] {
+    reply = game.answer(line)
+    expect not reply.is_empty() and not reply.replace("\n", "").has_controls()
+  }
+}
+
+test "however a wave is described, the game goes on" (typed: Text) {
+  var game = Session(7)
+  commands = ["people", "word", "word hill", "sounds", "sounds p t k m n a i", "order", "glossary"]
+  lines = commands.map(command => "{command} {typed}")
+    + ["survey", "settle", "settle", "glossary {typed}"]
+  for line in lines {
     reply = game.answer(line)
     expect not reply.is_empty() and not reply.replace("\n", "").has_controls()
   }

@@ -7,6 +7,14 @@ import ./sounds { Sound }
 pub data Accent { consonants: List<Sound>, endings: List<Sound>, vowels: List<Sound> }
   where consonants.size > 0 and vowels.size > 0
 
+pub spec fn Accent.has(self, sound: Sound) -> Bool {
+  @consonants.has(sound) or @endings.has(sound) or @vowels.has(sound)
+}
+
+pub spec fn Accent.has_all(self, word: [Sound]) -> Bool {
+  every sound in word { @has(sound) }
+}
+
 // These are chosen by hand, since languages with sounds drawn at random all look alike.
 pub const all: List<Accent> = [
   Accent("p t k f h m n l w", "", "a e i o u"),
@@ -60,6 +68,8 @@ pub fn Accent.written(self) -> Text {
 }
 
 pub fn Accent.coin(self, syllables: Int, edit rng: random.Rng) -> List<Sound> {
+  claim @has_all(result)
+
   var word = List<Sound>()
   for syllable in 0..syllables {
     if syllable > 0 or rng.chance(0.88) { word.push(@consonants[rng.below(@consonants.size)]) }
@@ -74,6 +84,8 @@ pub fn Accent.coin(self, syllables: Int, edit rng: random.Rng) -> List<Sound> {
 
 // Returns the nearest thing to a foreign word that this people can say. It always has a vowel.
 pub fn Accent.adapt(self, foreign: [Sound]) -> List<Sound> {
+  claim @has_all(result)
+
   var word = List<Sound>()
   for at, sound in foreign {
     follows_vowel = word.last() is some(previous) and previous.is_vowel()
@@ -96,6 +108,8 @@ pub fn Accent.adapt(self, foreign: [Sound]) -> List<Sound> {
 
 // Cuts a word that's already in this accent down to its first syllables.
 pub fn Accent.clip(self, word: [Sound], syllables: Int) -> List<Sound> {
+  claim if @has_all(word) { @has_all(result) }
+
   var clipped = List<Sound>(), left = syllables
   for sound in word {
     if left == 0 {

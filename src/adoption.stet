@@ -1,4 +1,5 @@
 // What settlers can make of a name that they find.
+import ./accents { Accent }
 import ./names { Name, Part }
 import ./peoples { People }
 import ./screen
@@ -20,24 +21,38 @@ spec fn comes_from(part: Part, sources: [Part]) -> Bool {
   }
 }
 
+// The parts have only the accent's sounds, and the two vowels that the screen can put in.
+pub spec fn are_said_in(parts: [Part], accent: Accent) -> Bool {
+  every part in parts {
+    every sound in part.sounds { accent.has(sound) or sound is :a | :i }
+  }
+}
+
 // Keeps the sound of a name as well as the people can say it, and loses its meaning.
 pub fn borrow(name: Name, people: People) -> Name {
   claim is_borrowing(result, name)
   claim not screen.is_offensive(result.letters())
+  claim are_said_in(result.parts, people.accent)
 
   var parts = name.spoken()
-  for edit part in parts {
+  for done, edit part in parts {
+    invariant are_said_in(parts[..done], people.accent)
+
     part.sounds = people.accent.clip(people.accent.adapt(part.sounds), max_syllables)
   }
 
   drop_spare_parts(edit parts)
   while parts.sum(syllables) > max_syllables {
+    invariant are_said_in(parts, people.accent)
+
     edit longest = parts.max_by(syllables) else panic("a name has parts")
     longest.sounds = people.accent.clip(longest.sounds, syllables(longest) - 1)
   }
 
   // A consonant that ends one part and begins the next is said only once.
   for at in 1..parts.size {
+    invariant are_said_in(parts, people.accent)
+
     if parts[at].sounds.first() is some(sound)
         and not sound.is_vowel()
         and parts[at - 1].sounds.last() == sound {
@@ -46,6 +61,8 @@ pub fn borrow(name: Name, people: People) -> Name {
   }
 
   for edit part in parts {
+    invariant are_said_in(parts, people.accent)
+
     part.spelling = sounds.spell(part.sounds)
     part.is_fossil = true
   }
@@ -53,6 +70,8 @@ pub fn borrow(name: Name, people: People) -> Name {
   // This comes last, since wearing down and running together can both make a screened run. A
   // changed vowel never makes another, so it ends.
   loop {
+    invariant are_said_in(parts, people.accent)
+
     made = names.from_spoken(parts, people.language.style)
     letter = screen.find_vowel(made.letters()) else return made
     change_vowel(edit parts, letter)
@@ -61,6 +80,10 @@ pub fn borrow(name: Name, people: People) -> Name {
 
 // The vowel at this index of the parts' letters becomes a, or i if it was a.
 fn change_vowel(edit parts: [Part], letter: Int) {
+  claim every accent: Accent {
+    if are_said_in(old parts, accent) { are_said_in(parts, accent) }
+  }
+
   var at = 0
   for edit part in parts {
     for edit sound in part.sounds {

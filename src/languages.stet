@@ -17,6 +17,14 @@ fn Word.spelling(self) -> Text {
   }
 }
 
+// What tells a word from others. A coined one has no capitals or apostrophes to drop.
+spec fn Word.letters(self) -> Str {
+  match self {
+    :coined(said) => sounds.spell(said)
+    :given(spelling) => names.letters_of(spelling)
+  }
+}
+
 fn Word.sounds(self) -> List<Sound> {
   match self {
     :coined(said) => said
@@ -32,12 +40,27 @@ pub spec fn Language.is_screened(self) -> Bool {
   }
 }
 
+// No two meanings share a word, even but for its apostrophes.
+pub spec fn are_distinct(words: Map<Text, Word>) -> Bool {
+  every meaning, word in words {
+    every other, other_word in words { other == meaning or word.letters() != other_word.letters() }
+  }
+}
+
+// These are the player's words, each for its meaning, and others that are coined in the accent.
+pub spec fn are_made_of(words: Map<Text, Word>, given: Lexicon, accent: Accent) -> Bool {
+  (every meaning, spelling in given.spellings { words.get(meaning) == :given(spelling) })
+    and every meaning, word in words {
+      given.spellings.has(meaning) or (word is :coined(said) and accent.has_all(said))
+    }
+}
+
 // What the dredgers speak.
 pub fn english() -> Language {
   Language { name: names.english_name, style: Style {}, words: Map() }
 }
 
-// A word is coined for every one of the `meanings`, even if a `given` one then takes its place, so
+// A word is coined for every one of the `meanings`, even if a `given` one takes its place, so
 // that the others come out as they would have.
 pub fn invent(
   take name: Text,
@@ -46,11 +69,28 @@ pub fn invent(
   edit rng: random.Rng,
   given: Lexicon = Lexicon(),
 ) -> Language {
-  claim result.is_screened()
+  claim result.is_screened() and are_distinct(result.words)
+  claim result.name == old name and are_made_of(result.words, given, accent)
+  claim every meaning in meanings { result.words.has(meaning) }
 
-  var words = Map<Text, Word>()
-  var spellings = Set.of(given.spellings.values().map(spelling => names.letters_of(spelling)))
+  var words = Map<Text, Word>(), spellings = Set<Text>()
+  for meaning, spelling in given.spellings {
+    invariant every key, word in words {
+      word is :given(theirs)
+        and given.spellings.get(key) == theirs
+        and spellings.has(word.letters())
+    }
+
+    invariant every key, _ in given.spellings { _rest.has(key) or words.has(key) }
+
+    spellings.add(names.letters_of(spelling))
+    words[meaning] = :given(spelling)
+  }
+
   for meaning in meanings {
+    invariant are_distinct(words) and are_made_of(words, given, accent)
+    invariant every _, word in words { spellings.has(word.letters()) }
+
     is_everyday = vocabulary.role(meaning) is some(:feature | :position | :little)
     word = coin_unused(
       accent,
@@ -58,11 +98,11 @@ pub fn invent(
       spellings,
       edit rng,
     )
+    prove not spellings.has(Word.coined(word).letters())
+    prove every _, other in words { other.letters() != Word.coined(word).letters() }
     spellings.add(sounds.spell(word))
-    words[meaning] = :coined(word)
+    if not given.spellings.has(meaning) { words[meaning] = :coined(word) }
   }
-
-  for meaning, spelling in given.spellings { words[meaning] = :given(spelling) }
 
   style = Style { is_head_first: rng.chance(0.4), is_hyphenated: rng.chance(0.3) }
   Language { name, style, words }
@@ -75,7 +115,8 @@ pub fn coin_unused(
   used: Set<Text>,
   edit rng: random.Rng,
 ) -> List<Sound> {
-  claim not is_offensive(sounds.spell(result))
+  claim not is_offensive(sounds.spell(result)) and not used.has(sounds.spell(result))
+  claim accent.has_all(result)
 
   var tries = 0
   loop {
@@ -89,6 +130,9 @@ pub fn coin_unused(
 // The language has to have a word for the meaning.
 pub fn Language.word(self, meaning: Str) -> Part {
   claim result.meaning == meaning and result.language == @name and not result.is_fossil
+  claim if @name != names.english_name and @words.get(meaning) is some(:given(spelling)) {
+    result.spelling == spelling
+  }
 
   if @name == names.english_name { return Part { ..names.english(meaning), meaning } }
   word = @words.get(meaning) else panic("a language has a word for all that its people can mean")

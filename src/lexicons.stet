@@ -7,6 +7,11 @@ pub type Lexicon {
   // The way back, from a word's letters to its meaning.
   meanings: Map<Text, Text> = Map(),
 }
+  // Each word leads back to its own meaning, so no two meanings share one.
+  claim every meaning, spelling in @spellings { @meanings.get(letters_of(spelling)) == meaning }
+  claim every letters, meaning in @meanings {
+    @spellings.get(meaning) is some(spelling) and letters_of(spelling) == letters
+  }
 
 pub fn Lexicon.new() -> Lexicon { Lexicon {} }
 
@@ -15,6 +20,15 @@ pub data Clash { meaning: Text, spelling: Text }
 
 // Replaces any word that the meaning had, which is then free for another.
 pub fn Lexicon.give(edit self, meaning: Str, spelling: Str) {
+  claim fails == any other, word in old @spellings {
+    other != meaning and letters_of(word) == letters_of(spelling)
+  }
+
+  claim if fails { identical(self, old self) } else { @spellings.get(meaning) == spelling }
+  claim every other: Text {
+    if other != meaning { @spellings.get(other) == (old @spellings).get(other) }
+  }
+
   letters = letters_of(spelling)
   if @meanings.get(letters) is some(other) and other != meaning {
     fail Clash {

@@ -148,6 +148,8 @@ fn Session.walk(edit self, operand: Str) -> Text {
 fn Session.look(self) -> Text { reports.scene(@history.places[@here]) }
 
 fn Session.name_here(edit self, typed: Str) -> Text {
+  claim if fails { identical(self, old self) }
+
   place = @history.places[@here]
   if place.lineage is not none {
     fail refusal("This is already {place.title()}, and a place is named only once.")

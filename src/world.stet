@@ -39,8 +39,10 @@ pub type World {
   claim namesakes.are_all_true(@places)
   // No wave knows a word that it couldn't have heard from the locals.
   claim every wave, people in @settlers { could_have_learned(people, @settlers[..wave]) }
-  // No word of a wave's language has a screened run of letters.
+  // No word that a wave coined has a screened run of letters.
   claim every people in @settlers { people.language.is_screened() }
+  // No two of a wave's meanings share a word.
+  claim every people in @settlers { languages.are_distinct(people.language.words) }
   // A wave had learned each part of any name that it translated, and any word that it cut one down
   // to.
   claim every place in @places { was_understood(place, @settlers) }
@@ -97,6 +99,7 @@ pub fn World.settle(edit self, calling: Calling?, described: Description = Descr
 
   claim @settlers.size == old @settlers.size + 1
   claim identical(@settlers[..@settlers.size - 1], (old @settlers)[..])
+  claim is_as_described(@settlers[@settlers.size - 1], described)
 
   // Every name in their districts gains a step, no other does, and the record credits it to them.
   claim every at, place in @places {
@@ -124,6 +127,7 @@ pub fn World.settle(edit self, calling: Calling?, described: Description = Descr
 fn World.next_people(edit self, calling: Calling?, described: Description) -> People {
   claim identical(self, World { ..old self, spent_names: @spent_names, rng: @rng })
   claim could_have_learned(result, @settlers) and result.language.is_screened()
+  claim is_as_described(result, described) and languages.are_distinct(result.language.words)
 
   accent = described.accent else @accents[@settlers.size % @accents.size]
   drawn_name = sounds.spell(languages.coin_unused(accent, 2, @spent_names, edit @rng))
@@ -155,6 +159,13 @@ fn World.next_people(edit self, calling: Calling?, described: Description) -> Pe
   }
 
   people
+}
+
+spec fn is_as_described(people: People, described: Description) -> Bool {
+  languages.are_made_of(people.language.words, described.words, people.accent)
+    and (if described.name is some(name) { people.language.name == name })
+    and (if described.accent is some(accent) { people.accent == accent })
+    and if described.order is some(order) { people.language.style == order.style() }
 }
 
 // Each word that the people know is from the language of a district that they settle, as the

@@ -63,10 +63,11 @@ pub spec fn Lineage.continues(self, earlier: Lineage) -> Bool {
 }
 
 // These people made every step since `earlier`. They had learned all of any name that they
-// translated, and any word that they cut a name down to.
+// translated, and any word that they cut a name down to, and they borrowed in their own accent.
 pub spec fn Lineage.is_work_of(self, people: People, earlier: Lineage) -> Bool {
   @continues(earlier) and every at in earlier.steps.size..@steps.size {
     @steps[at].by == people.language.name and match @steps[at].change {
+      :borrowed => adoption.are_said_in(@steps[at].name.parts, people.accent)
       :translated => people.has_learned(@name_before(at))
       :shortened(_) => people.has_learned(@steps[at].name)
       :distinguished(..) => false

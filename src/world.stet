@@ -1,6 +1,7 @@
 // The island's history. Every change to a name goes through here.
 import random
 import ./accents { Accent }
+import ./adoption
 import ./descriptions { Description }
 import ./happenings
 import ./island { Island, Region }
@@ -46,6 +47,8 @@ pub type World {
   // A wave had learned each part of any name that it translated, and any word that it cut one down
   // to.
   claim every place in @places { was_understood(place, @settlers) }
+  // A wave borrowed with no sounds but its own, and the screen's vowels.
+  claim every place in @places { was_borrowed_in_accent(place, @settlers) }
   // Whatever is understood of a name is in the language of its district's latest settlers.
   claim every place in @places { place.is_in(local_language(@settlers, place.site.region)) }
   // Nobody settles until every place is named.
@@ -198,6 +201,16 @@ spec fn was_understood(place: Place, settlers: [People]) -> Bool {
       :translated => was_learned(record.name_before(at), step.by, settlers)
       :shortened(_) => was_learned(step.name, step.by, settlers)
       else => true
+    }
+  }
+}
+
+spec fn was_borrowed_in_accent(place: Place, settlers: [People]) -> Bool {
+  every step in place.steps() {
+    if step.change is :borrowed {
+      any people in settlers {
+        people.language.name == step.by and adoption.are_said_in(step.name.parts, people.accent)
+      }
     }
   }
 }

@@ -25,3 +25,12 @@ expect_text 'You write it on the map: Letter Landing.'
 { yes settle | head -n 300; printf 'guide\ngazetteer\nquit\n'; } >> game
 "$PROGRAM" --seed 1 < game > out
 expect_text 'The tide comes in.'
+
+# Nor does anything limit how many words a people are given, or how long one is.
+seq 50000 | tr 0-9 a-j > meanings
+{ sed 's/.*/word & &o/' meanings; printf 'name '; tr '\n' ' ' < meanings; } > game
+{ printf '\nword hill '; yes qua | head -n 50000 | tr -d '\n'; } >> game
+printf '\npeople Sindar\nsounds p t k m n a i\nsurvey\nsettle\nsettle\nglossary Sindar\n' >> game
+"$PROGRAM" --seed 1 < game > out
+expect_text 'faaaa: faaaao (yours)'
+test "$(grep -cF '(yours)' out)" -eq 50001

@@ -62,8 +62,46 @@ That ends with:
         In all: lakath (Gibin 'hill') + nen (Uti 'hill') + va (English 'sleepy') +
         do (English 'doctor') + thil (English 'hill'). It says 'hill' 3 times.
 
+### A people of your own
+`people`, `word`, `sounds` and `order` describe the next wave. Use any of them, at any time. The
+next `settle` uses them up, and chance decides whatever you left out. Your people still translate
+only what they've learned from the locals. On island 2, type:
+
+    name Goat Hill
+    people Sindar
+    word hill amon
+    word goat naeth
+    sounds l m n r th -n -r e a i
+    order hill goat
+    survey
+    settle traders
+
+Then you can see what they made of it, and all of their language (shortened here):
+
+    > gazetteer 1
+    1.  Amon Naeth, a hill in the West End
+        Year 1     Goat Hill. From the dredgers' log: "The wind takes the
+                   captain's hat, and it is last seen heading out to sea."
+        Year 80    Amon Naeth. The Sindar know the English for 'goat' and 'hill',
+                   and translate it.
+        In all: amon (Sindar 'hill') + naeth (Sindar 'goat').
+
+    > glossary
+    The Sindar came as traders in year 80.
+        apple: ther, in no. 4
+        boot: imi, in no. 11 and no. 15
+        ...
+        goat: naeth (yours), in no. 1
+        great: mi, in no. 3 and no. 15
+        hill: amon (yours), in no. 1, no. 7 and no. 14
+        ...
+    Other words: a=neme an=rir anchor=then and=methe angry=mithi at=nerthar
+    ...
+
+### Rude words
 Settlers keep a few English slurs and obscenities out of the words that they coin and borrow. Only
-a short list is screened, so a rude word may still slip through. What you type stays as typed.
+a short list is screened, so a rude word may still slip through. What you type stays as typed, and
+that includes the words that you give a people, until somebody borrows them.
 
 ## What's proved
 The numbers are those of the rules in NOTES.md. The proofs are about the record of a history, and
@@ -71,8 +109,8 @@ the commands that return. What's printed from that record is only tested.
 
 1. No command changes or loses a place's original naming, or any step recorded since. The present
    name is the result of the last step, and each step's name comes from the name before it:
-   - A borrowing has only parts of the old name, none of them understood any more. How they then
-     sound, and that they keep their order, are only tested.
+   - A borrowing has only parts of the old name, none of them understood any more. Which of the
+     settlers' sounds they then have, and that they keep their order, are only tested.
    - A mistake has one or two words of the settlers' language, which mean something other than the
      parts that they replace, and sound like them within the program's own limit. It may keep one
      part as it was. The measure of likeness is only tested.
@@ -96,27 +134,38 @@ the commands that return. What's printed from that record is only tested.
    place beside each of them, and isn't true of them. Each word has the test that a reader would
    expect, and the reason that goes with it, as 'upper' has "it stands higher". That the map and the
    scenes show the same measures is only tested.
-5. The guide and the gazetteer are only tested.
+5. The guide, the gazetteer and the glossary are only tested.
 6. A command that's refused changes nothing, and none but `name`, `survey` and `settle` changes the
    history or its random numbers. The compiler checks that a game can't read the clock, a file or
    anything else but its seed and its commands.
-7. No borrowing on record spells a screened run, even across its parts, and nor does any word of a
-   wave's language. That the list has the right seven runs, that a borrowing changes just the right
+7. No borrowing on record spells a screened run, even across its parts, and nor does any word that a
+   wave coined. That the list has the right seven runs, that a borrowing changes just the right
    vowel and always finishes, and that a name spells a wave's words as their language does, are only
    tested.
+8. A wave has the name, the words, the sounds and the order that it was settled with, and no two of
+   its meanings share a word. Its language spells a word of yours exactly as it was given. A word is
+   refused as a repeat just when another meaning has it, and giving one changes no other. How the
+   four commands are read and reach the next `settle`, which letters of a word count in the
+   comparing, and that names are spelled with those words, are only tested.
+9. Every word of a wave's language that you didn't give has only the wave's sounds. Every borrowing
+   on record has only the sounds of the wave that made it, and perhaps a and i. That those two come
+   only from the screen is only tested.
 
 ## What's only tested
-Tests watch generated and fixed games, move by move (src/games.tests):
-- The record is checked against rules 1 to 4 and 7, and each wave's choices against what it had
+Tests watch generated and fixed games, move by move (src/games.tests). Each is played with invented
+waves, and again with waves that are described:
+- The record is checked against rules 1 to 4 and 7 to 9, and each wave's choices against what it had
   learned.
 - Every word of the gazetteer, and of the reports of waves and namesakes, is compared with what a
   witness of those moves would say, including the years, the reasons and the counts.
 - The guide names the locals' language, gives the meaning that they hear, and knows nothing of what
   a borrowed part once meant.
+- Every wave's glossary is compared with a search of the present names.
 
-Other tests cover how names are read, borrowed, screened and mistaken, the example above, and a very
-long name and history in the built program.
+Other tests cover how names are read, borrowed, screened and mistaken, that describing a wave leaves
+the rest to chance as before, the examples above, and a very long name, history and vocabulary in
+the built program.
 
 Indexes and arithmetic that the compiler can't prove safe are checked at run time. So is it that a
-place is named only once, that nobody settles until all are named, and that a language has each word
-that's asked of it.
+place is named only once, that nobody settles until all are named, that no wave settles under a
+given name that's taken, and that a language has each word that's asked of it.

@@ -192,3 +192,39 @@ test "settlers mistake the name as it's now said" with scenarios {
         In all: tefa (Loku 'soup') + kila (Loku 'smoke').
     """
 }
+
+test "the people in README.md settle as it says" with scenarios {
+  described = """
+    name Goat Hill
+    people Sindar
+    word hill amon
+    word goat naeth
+    sounds l m n r th -n -r e a i
+    order hill goat
+    survey
+    settle traders
+    """
+  expect last_reply(2, "{described}\ngazetteer 1\n") == """
+    1.  Amon Naeth, a hill in the West End
+        Year 1     Goat Hill. From the dredgers' log: "The wind takes the
+                   captain's hat, and it is last seen heading out to sea."
+        Year 80    Amon Naeth. The Sindar know the English for 'goat' and 'hill',
+                   and translate it.
+        In all: amon (Sindar 'hill') + naeth (Sindar 'goat').
+    """
+
+  glossary = last_reply(2, "{described}\nglossary\n")
+  expect glossary.starts_with("""
+    The Sindar came as traders in year 80.
+        apple: ther, in no. 4
+        boot: imi, in no. 11 and no. 15
+    """)
+  expect glossary.contains("""
+    goat: naeth (yours), in no. 1
+        great: mi, in no. 3 and no. 15
+        hill: amon (yours), in no. 1, no. 7 and no. 14
+    """)
+  expect glossary.contains(
+    "\nOther words: a=neme an=rir anchor=then and=methe angry=mithi at=nerthar\n"
+  )
+}

@@ -184,3 +184,10 @@ test "a description outlasts a settle that's refused, and is all used up by one 
   expect game.history.settlers[0].language.word("hill").spelling == "amon"
   expect game.next_wave == Description {}
 }
+
+test "help lists the commands that describe a wave, and the glossary" {
+  var game = Session.new(7)
+  usage =
+    each("people NAME", "word MEANING WORD", "sounds SOUNDS", "order FORM", "glossary [PEOPLE]")
+  expect game.answer("help").contains("\n  {usage} ")
+}

@@ -126,7 +126,7 @@ pub fn World.settle(edit self, calling: Calling?, described: Description = Descr
   @settlers.push(people)
 }
 
-// All is drawn as if nothing were described, so that what's left to chance comes out the same.
+// A name, words and an order are drawn even if they were given, so the rest comes out the same.
 fn World.next_people(edit self, calling: Calling?, described: Description) -> People {
   claim identical(self, World { ..old self, spent_names: @spent_names, rng: @rng })
   claim could_have_learned(result, @settlers) and result.language.is_screened()

@@ -1,7 +1,10 @@
 # Notes
 
 ## Open questions
-None.
+- Should `translate` refuse a name that has a borrowed part, such as "Mo Chishir", or a word with an
+  apostrophe, such as "Mabel's Hill"? The ticket doesn't list those refusals. But the locals can't
+  explain the first, and no language has a word for the second, so to translate either would break
+  rule 2, and to promise it would break rule 10. For now, both are refused.
 
 ## Rules that must always hold
 1. Every name leads back, through recorded steps, to one original naming. Nothing that was recorded
@@ -23,6 +26,11 @@ None.
    share a word. Capitals and apostrophes don't tell words apart.
 9. A wave that was given its sounds coins and borrows with no others, except for a vowel that the
    screen changes.
+10. When the player is told that the next wave will translate a name, they do, word for word, in
+    their own words and order. It's the name that the place has when they come, and rule 3 may then
+    add a word to it.
+11. Picking a place changes nothing on the island until the next wave comes, and binds no wave after
+    that.
 
 ## Other rules
 - A place is named once, in the words typed, with capitals but no "Hill" added. A name is in the
@@ -34,13 +42,14 @@ None.
 - Namesakes are told apart as soon as they arise. A third place may later take the bare name.
 - `survey` tells namesakes apart too, including the player's own names, but lists only the results.
   The gazetteer has the reasons.
-- If places in different districts have the same name, `guide` and `gazetteer` give them all, and
-  `walk` goes to the one with the lowest number.
+- If places in different districts have the same name, `guide` and `gazetteer` give them all,
+  `translate` picks them all, and `walk` goes to the one with the lowest number.
 - A place that's neither the highest, the largest nor the farthest in any useful way among its
   namesakes is told apart by its ground, as in "Red Hill".
 - Settlers can learn any word that the player used, except one with an apostrophe, such as
   "Mabel's", which is taken for somebody's name.
-- Settlers who understand a name translate it or, now and then, borrow it. They never mistake it.
+- Settlers who understand a name translate it or, now and then, borrow it, unless it was picked.
+  They never mistake it.
 - Nobody understands a borrowed part again, so a name that has one can't be translated, and no name
   is cut down to one.
 - A borrowed name wears down to four syllables, and may lose whole parts.
@@ -52,7 +61,7 @@ None.
   with it. They needn't understand what they drop, so "Mabel's Hill" may become "Hill" and then be
   translated. A name that they can't cut is dealt with whole, and nothing is said of cutting it.
 - Nobody settles until every place is named. The first wave takes the whole island, and a later one
-  may leave one district alone.
+  may leave one district alone, unless a place there was picked.
 - `people`, `word`, `sounds` and `order` describe the next wave. Each replaces what it last said
   (`word` only for that meaning), and the next `settle` that succeeds uses them all up.
 - No wave is called English, or by an earlier wave's name, whatever the capitals and apostrophes.
@@ -67,6 +76,13 @@ None.
 - Only spaces separate the sounds in `sounds`. The reply lists the consonants that begin syllables,
   then those that end them, and then the vowels, each in the order given.
 - Giving a wave a word doesn't teach it the locals' word for that meaning.
+- Picks add up, picking a place twice is the same as once, and the next `settle` that succeeds uses
+  them all up.
+- Chance is drawn as usual for a picked place, and then overruled, so later draws may fall
+  differently. The wave learns the name's words on top of what chance taught it, and can use them on
+  other names in that language. It doesn't cut the name short, but may still cut its neighbours.
+- `translate` refuses a place that has no name yet, or whose name has a borrowed part or a word with
+  an apostrophe. If a name means several places and one of them is refused, none is picked.
 - `glossary` gives a word as its language spells it, however it has worn down in a name, and lists a
   place once. It leaves out "Other words" if there are none.
 - The guide comes 300 years after the latest wave. More waves can still follow.

@@ -8,6 +8,8 @@ pub data Description {
   words: Lexicon = Lexicon(),
   accent: Accent? = none,
   order: Order? = none,
+  // The numbers of the places whose names they are to translate.
+  picked: Set<Int> = Set(),
 }
 
 // Reads a meaning and the word for it, and returns them in lower case. A meaning can't have an

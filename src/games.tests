@@ -59,6 +59,7 @@ fn any_description(history: World, edit rng: random.Rng) -> Description {
   if not history.is_taken(name) { described.name = name }
   if rng.chance(0.6) { described.accent = any_accent(edit rng) }
   if rng.chance(0.6) { described.order = rng.choice(Order.all) }
+  described.picked = any_picks(history, edit rng)
   if rng.chance(0.2) { return described }
 
   var meanings = likely_meanings.words().map(meaning => "{meaning}")
@@ -77,6 +78,17 @@ fn any_description(history: World, edit rng: random.Rng) -> Description {
   }
 
   described
+}
+
+// The numbers of some of the places that the player could pick: often none, and sometimes all.
+pub fn any_picks(history: World, edit rng: random.Rng) -> Set<Int> {
+  share = [0.0, 0.0, 0.2, 0.5, 1.0][rng.below(5)]
+  var picked = Set<Int>()
+  for place in history.places {
+    if place.can_be_picked() and rng.chance(share) { picked.add(place.site.number) }
+  }
+
+  picked
 }
 
 // One naming, survey or wave. `people` is none unless it was a wave.

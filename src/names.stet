@@ -21,6 +21,10 @@ pub spec fn Part.is_word(self, meaning: Str, language: Str) -> Bool {
   not @is_fossil and @meaning == meaning and @language == language
 }
 
+// A word with an apostrophe, such as "Mabel's", is taken for somebody's name, which no language has
+// a word for.
+pub fn Part.is_personal(self) -> Bool { @meaning.contains("'") }
+
 // A language that's head first says "Hill Goat".
 pub data Style { is_head_first: Bool = false, is_hyphenated: Bool = false }
 
@@ -120,6 +124,11 @@ pub fn Name.meanings(self) -> List<Text> {
 pub fn Name.gloss(self) -> Text { @meanings().join(" ") }
 
 pub fn Name.has_meaning(self, meaning: Str) -> Bool { @parts.any(part => part.meaning == meaning) }
+
+// The locals can explain every part, and any language has a word for it.
+pub fn Name.is_teachable(self) -> Bool {
+  @parts.all(part => not part.is_fossil and not part.is_personal())
+}
 
 pub fn Name.qualified(self, take qualifier: Part) -> Name {
   var longer = copy self

@@ -44,6 +44,13 @@ pub fn People.learn(edit self, foreign: Str, meanings: [Text], edit rng: random.
   }
 }
 
+// Picks up every word of a name, with nothing left to chance.
+pub fn People.learn_name(edit self, name: Name) {
+  require every part in name.parts { @language.words.has(part.meaning) }
+
+  for part in name.parts { @learned.add((part.language, part.meaning)) }
+}
+
 pub spec fn People.has_learned(self, name: Name) -> Bool {
   every part in name.parts {
     not part.is_fossil and @learned.has((part.language, part.meaning))

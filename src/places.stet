@@ -15,6 +15,8 @@ pub fn Place.is_called(self, name: Name) -> Bool {
 
 pub fn Place.title(self) -> Text { @name()?.written() else "(no name yet)" }
 
+pub fn Place.can_be_picked(self) -> Bool { @name() is some(name) and name.is_teachable() }
+
 // The names that the happening suggests.
 pub fn Place.ideas(self) -> List<Name> {
   claim every idea in result { idea.is_in(names.english_name) }

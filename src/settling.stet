@@ -22,8 +22,9 @@ pub spec fn is_taken_over(place: Place, earlier: Place, people: People) -> Bool 
     and now.name().is_in(people.language.name)
 }
 
-// Every place has to have a name. Some may be left as namesakes.
-pub fn take_over(edit places: [Place], people: People, edit rng: random.Rng) {
+// Every place has to have a name. Some may be left as namesakes. `picked` has the numbers of those
+// that they are to translate, whatever chance says.
+pub fn take_over(edit places: [Place], people: People, picked: Set<Int>, edit rng: random.Rng) {
   claim all_continue(places, old places)
   claim every at, place in places {
     if people.regions.has(place.site.region) {
@@ -51,20 +52,23 @@ pub fn take_over(edit places: [Place], people: People, edit rng: random.Rng) {
 
       if place.site.region != region { continue }
       kind = place.site.kind
+      is_picked = picked.has(place.site.number)
       edit record = place.lineage else panic("every place is named before anyone settles")
-      if shortened_kind == kind { record.shorten(people, kind) }
-      adopt(edit record, kind, people, edit rng)
+      if shortened_kind == kind and not is_picked { record.shorten(people, kind) }
+      adopt(edit record, kind, people, is_picked, edit rng)
     }
   }
 }
 
-fn adopt(edit record: Lineage, kind: Kind, people: People, edit rng: random.Rng) {
+fn adopt(edit record: Lineage, kind: Kind, people: People, is_picked: Bool, edit rng: random.Rng) {
   claim record.is_work_of(people, old record) and record.steps.size > old record.steps.size
   claim record.name().is_in(people.language.name)
 
   found = record.name()
   if adoption.can_translate(found, people) {
-    if rng.chance(translating_chance) { record.translate(people) } else { record.borrow(people) }
+    // Chance is drawn even when a pick overrules it.
+    would_translate = rng.chance(translating_chance)
+    if would_translate or is_picked { record.translate(people) } else { record.borrow(people) }
     return
   }
 

@@ -99,6 +99,9 @@ pub fn World.is_taken(self, name: Str) -> Bool {
 pub fn World.settle(edit self, calling: Calling?, described: Description = Description {}) {
   require @unnamed_count() == 0
   require if described.name is some(name) { not @is_taken(name) }
+  require every place in @places {
+    if described.picked.has(place.site.number) { place.can_be_picked() }
+  }
 
   claim @settlers.size == old @settlers.size + 1
   claim identical(@settlers[..@settlers.size - 1], (old @settlers)[..])
@@ -115,7 +118,7 @@ pub fn World.settle(edit self, calling: Calling?, described: Description = Descr
   }
 
   people = @next_people(calling, described)
-  settling.take_over(edit @places, people, edit @rng)
+  settling.take_over(edit @places, people, described.picked, edit @rng)
 
   // A district that they left alone has no namesakes, so it gains no words of theirs.
   prove every region: Region {
@@ -140,7 +143,11 @@ fn World.next_people(edit self, calling: Calling?, described: Description) -> Pe
 
   // A later wave may leave one district alone, so that the map ends up in several languages.
   var regions = Region.all.list()
-  if not @settlers.is_empty() and @rng.chance(0.4) { regions.remove(@rng.below(regions.size)) }
+  picked = @places.filter(place => described.picked.has(place.site.number))
+  if not @settlers.is_empty() and @rng.chance(0.4) {
+    spared = @rng.below(regions.size)
+    if not picked.any(place => place.site.region == regions[spared]) { regions.remove(spared) }
+  }
 
   // The player's words may be for other meanings too, but there's nobody to learn those from.
   meanings = @meanings()
@@ -159,6 +166,10 @@ fn World.next_people(edit self, calling: Calling?, described: Description) -> Pe
     invariant people.regions == regions and could_have_learned(people, @settlers)
 
     people.learn(local, meanings, edit @rng)
+  }
+
+  for place in picked {
+    people.learn_name(place.name() else panic("a picked place has a name"))
   }
 
   people
@@ -219,14 +230,13 @@ spec fn was_learned(name: Name, by: Str, settlers: [People]) -> Bool {
   any people in settlers { people.language.name == by and people.has_learned(name) }
 }
 
-// Every language has the common words, and those that the player brought. A word with an
-// apostrophe, such as "Mabel's", is taken for somebody's name, which no language has a word for.
+// Every language has the common words, and those that the player brought, but for people's names.
 fn World.meanings(self) -> List<Text> {
   var meanings = Set.of(vocabulary.roles.keys())
   for place in @places {
     record = place.lineage else continue
     for part in record.origin.name.parts {
-      if not part.meaning.contains("'") { meanings.add(part.meaning) }
+      if not part.is_personal() { meanings.add(part.meaning) }
     }
   }
 

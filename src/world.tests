@@ -224,3 +224,46 @@ test "a wave whose sounds could spell English never draws that name" {
   history.settle(none, Description { accent })
   expect history.settlers[0].language.name != "English"
 }
+
+test "picks overrule chance in where a wave settles and what it learns, and in nothing else of it" (
+  seed: Int,
+  calling: Calling,
+) {
+  var plain = World(seed), rng = random.new(seed)
+  plain.survey()
+  plain.settle(:traders)
+  picked = games.any_picks(plain, edit rng)
+  places = plain.places.filter(place => picked.has(place.site.number))
+  var picky = copy plain
+  plain.settle(calling)
+  picky.settle(calling, Description { picked })
+
+  var expected = copy plain.settlers[1]
+  if places.all(place => expected.regions.has(place.site.region)) {
+    for place in places {
+      name = place.name() else panic("it was named")
+      for part in name.parts { expected.learned.add((part.language, part.meaning)) }
+    }
+  } else {
+    // They now hear more of the locals, so what they learn is drawn differently.
+    expected.regions = Region.all.list()
+    expected.learned = picky.settlers[1].learned
+  }
+
+  expect picky.settlers[1] == expected
+}
+
+test "picking the names that chance would have translated changes nothing" (seed: Int) {
+  var plain = World(seed)
+  plain.survey()
+  var picky = copy plain, picked = Set<Int>()
+  plain.settle(:traders)
+  for at, place in plain.places {
+    first_step = picky.places[at].lineage?.steps.size else panic("it was named")
+    if place.lineage?.steps[first_step].change is some(:translated) { picked.add(at + 1) }
+  }
+
+  picky.settle(:traders, Description { picked })
+  expect picky.places == plain.places and picky.settlers == plain.settlers
+  expect picky.rng.float() == plain.rng.float()
+}

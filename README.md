@@ -22,6 +22,7 @@ always give the same history.
 | `word MEANING WORD` | Gives their word for a meaning. It sounds as it's spelled, with q and c (outside ch) as k, and x as ks. |
 | `sounds SOUNDS` | Gives their sounds: ch, kh, ng, sh, th, or any letter but c, q and x. A consonant begins syllables or, after a hyphen, ends them. It takes at least two vowels, and five consonants that begin syllables. |
 | `order FORM` | Says how they'd write Goat Hill: `goat hill`, `hill goat`, `goat-hill` or `hill-goat`. |
+| `translate PLACE` | Has the next wave translate that place's name. |
 | `guide [PLACE]` | Tells the local legend of a name, or of them all. |
 | `gazetteer [PLACE]` | Gives the true descent of a name, or of them all. |
 | `glossary [PEOPLE]` | Lists a wave's words, or the latest wave's, and the names that they're in. |

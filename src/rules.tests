@@ -439,7 +439,16 @@ test "whatever is typed, the game goes on" (name: Text, operand: Text) {
 
 test "however a wave is described, the game goes on" (typed: Text) {
   var game = Session(7)
-  commands = ["people", "word", "word hill", "sounds", "sounds p t k m n a i", "order", "glossary"]
+  commands = [
+    "people",
+    "word",
+    "word hill",
+    "sounds",
+    "sounds p t k m n a i",
+    "order",
+    "translate",
+    "glossary",
+  ]
   lines = commands.map(command => "{command} {typed}")
     + ["survey", "settle", "settle", "glossary {typed}"]
   for line in lines {

@@ -20,6 +20,7 @@ table Command | operand: Str   | purpose: Str {
   word        | "MEANING WORD" | "give their word for a meaning, as in word hill amon"
   sounds      | "SOUNDS"       | "give their sounds, as in sounds l m n r th -n -r e a i"
   order       | "FORM"         | "say how they'd write Goat Hill, as in order hill-goat"
+  translate   | "PLACE"        | "have the next wave translate that place's name"
   guide       | "[PLACE]"      | "hear the local legend for a name, or take the whole tour"
   gazetteer   | "[PLACE]"      | "read the true descent of a name, or of them all"
   glossary    | "[PEOPLE]"     | "list a wave's words, or the latest wave's"
@@ -85,6 +86,7 @@ fn Session.obey(edit self, verb: Str, operand: Str) -> Text {
     :word => @give_word(operand)
     :sounds => @give_sounds(operand)
     :order => @give_order(operand)
+    :translate => @pick(operand)
     :guide => @tour(operand)
     :gazetteer => @chosen(operand).map(place => gazetteer.entry(@history, place)).join("\n\n")
     :glossary => glossary.page(@chosen_wave(operand), @history.places)
@@ -244,6 +246,34 @@ fn Session.give_order(edit self, operand: Str) -> Text {
     else fail refusal("Type order goat hill, order hill goat, order goat-hill or order hill-goat.")
   @next_wave.order = order
   "The next wave will write {order.example}."
+}
+
+fn Session.pick(edit self, operand: Str) -> Text {
+  if operand.is_empty() {
+    fail refusal("Type translate and a place, as in translate 3.")
+  }
+
+  meant = @chosen(operand)
+  if meant.first_where(place => not place.can_be_picked()) is some(place) {
+    fail refusal(why_not_picked(place))
+  }
+
+  for place in meant { @next_wave.picked.add(place.site.number) }
+  lines = meant.map(
+    place => wrap("The next wave will translate no. {place.site.number}, {place.title()}.")
+  )
+  lines.join("\n")
+}
+
+fn why_not_picked(place: Place) -> Text {
+  name = place.name() else return "That place has no name yet."
+  why = if name.parts.first_where(part => part.is_personal() and not part.is_fossil) is some(part) {
+    "{capitalize(part.spelling)} is taken for somebody's name"
+  } else {
+    "it has a borrowed sound that the locals can't explain"
+  }
+
+  "Nobody can translate no. {place.site.number}, {name.written()}, because {why}."
 }
 
 fn Session.tour(self, operand: Str) -> Text {

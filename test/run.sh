@@ -34,3 +34,12 @@ printf '\npeople Sindar\nsounds p t k m n a i\nsurvey\nsettle\nsettle\nglossary 
 "$PROGRAM" --seed 1 < game > out
 expect_text 'faaaa: faaaao (yours)'
 test "$(grep -cF '(yours)' out)" -eq 50001
+
+# A very long name can be picked, and stays understood for as long as each wave is told to translate
+# it.
+{ printf 'name '; tr '\n' ' ' < meanings; printf '\nsurvey\n'; } > game
+for wave in 1 2 3; do printf 'translate 1\nsettle raiders\n'; done >> game
+printf 'gazetteer 1\n' >> game
+"$PROGRAM" --seed 1 < game > out
+test "$(grep -cF 'The next wave will translate no. 1,' out)" -eq 3
+test "$(tr -s '\n ' '  ' < out | grep -oF "and 'faaaa', and translate it." | wc -l)" -eq 3

@@ -2,6 +2,7 @@
 import ./accents { Accent }
 import ./lexicons { Lexicon }
 import ./names { Style }
+import ./places { Place }
 
 pub data Description {
   name: Text? = none,
@@ -11,6 +12,8 @@ pub data Description {
   // The numbers of the places whose names they are to translate.
   picked: Set<Int> = Set(),
 }
+
+pub fn Description.picks(self, place: Place) -> Bool { @picked.has(place.site.number) }
 
 // Reads a meaning and the word for it, and returns them in lower case. A meaning can't have an
 // apostrophe, since that's taken for somebody's name.

@@ -100,7 +100,7 @@ pub fn World.settle(edit self, calling: Calling?, described: Description = Descr
   require @unnamed_count() == 0
   require if described.name is some(name) { not @is_taken(name) }
   require every place in @places {
-    if described.picked.has(place.site.number) { place.can_be_picked() }
+    if described.picks(place) { place.can_be_picked() }
   }
 
   claim @settlers.size == old @settlers.size + 1
@@ -143,10 +143,10 @@ fn World.next_people(edit self, calling: Calling?, described: Description) -> Pe
 
   // A later wave may leave one district alone, so that the map ends up in several languages.
   var regions = Region.all.list()
-  picked = @places.filter(place => described.picked.has(place.site.number))
   if not @settlers.is_empty() and @rng.chance(0.4) {
     spared = @rng.below(regions.size)
-    if not picked.any(place => place.site.region == regions[spared]) { regions.remove(spared) }
+    has_pick = @places.any(place => place.site.region == regions[spared] and described.picks(place))
+    if not has_pick { regions.remove(spared) }
   }
 
   // The player's words may be for other meanings too, but there's nobody to learn those from.
@@ -168,7 +168,8 @@ fn World.next_people(edit self, calling: Calling?, described: Description) -> Pe
     people.learn(local, meanings, edit @rng)
   }
 
-  for place in picked {
+  for place in @places {
+    if not described.picks(place) { continue }
     people.learn_name(place.name() else panic("a picked place has a name"))
   }
 

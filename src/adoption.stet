@@ -133,6 +133,7 @@ pub fn translate(name: Name, people: People) -> Name {
   }
 
   claim is_translation(result, name, people.language.name)
+  claim result.style == people.language.style
 
   Name {
     parts: name.parts.map(part => people.language.word(part.meaning)),

@@ -76,6 +76,14 @@ pub spec fn Lineage.is_work_of(self, people: People, earlier: Lineage) -> Bool {
   }
 }
 
+// The first step since `earlier` put its name, word for word, into this language's words and order.
+pub spec fn Lineage.translates(self, earlier: Lineage, language: Language) -> Bool {
+  step = @steps.get(earlier.steps.size) else return false
+  step.change is :translated
+    and adoption.is_translation(step.name, earlier.name(), language.name)
+    and step.name.style == language.style
+}
+
 pub fn Lineage.new(take origin: Naming) -> Lineage { Lineage { origin, steps: [] } }
 
 // The name that the place has now.

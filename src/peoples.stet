@@ -25,6 +25,10 @@ pub data People {
   learned: Set<(Text, Text)> = Set(),
 }
 
+pub spec fn People.settles_each_once(self) -> Bool {
+  every at, region in @regions { not @regions[..at].has(region) }
+}
+
 pub fn People.is_called(self, name: Str) -> Bool {
   names.letters_of(@language.name) == names.letters_of(name)
 }
@@ -47,6 +51,13 @@ pub fn People.learn(edit self, foreign: Str, meanings: [Text], edit rng: random.
 // Picks up every word of a name, with nothing left to chance.
 pub fn People.learn_name(edit self, name: Name) {
   require every part in name.parts { @language.words.has(part.meaning) }
+  claim identical(self, People { ..old self, learned: @learned })
+  claim every part in name.parts { @learned.has((part.language, part.meaning)) }
+  claim every word in old @learned { @learned.has(word) }
+  claim every (language, meaning) in @learned {
+    (old @learned).has((language, meaning))
+      or any part in name.parts { part.language == language and part.meaning == meaning }
+  }
 
   for part in name.parts { @learned.add((part.language, part.meaning)) }
 }

@@ -22,10 +22,34 @@ pub spec fn is_taken_over(place: Place, earlier: Place, people: People) -> Bool 
     and now.name().is_in(people.language.name)
 }
 
+// The people have translated the name, and done nothing else with it.
+pub spec fn is_translated(place: Place, earlier: Place, people: People) -> Bool {
+  place.lineage is some(now)
+    and earlier.lineage is some(was)
+    and now.translates(was, people.language)
+    and now.steps.size == was.steps.size + 1
+}
+
+// The people come to the place, and have learned every word of its name.
+pub spec fn can_translate(place: Place, people: People) -> Bool {
+  people.regions.has(place.site.region)
+    and place.lineage is some(record)
+    and people.has_learned(record.name())
+}
+
 // Every place has to have a name. Some may be left as namesakes. `picked` has the numbers of those
 // that they are to translate, whatever chance says.
 pub fn take_over(edit places: [Place], people: People, picked: Set<Int>, edit rng: random.Rng) {
+  proved require people.settles_each_once()
+  proved require every place in places {
+    if picked.has(place.site.number) { can_translate(place, people) }
+  }
+
   claim all_continue(places, old places)
+  claim every at, place in places {
+    if picked.has(place.site.number) { is_translated(place, (old places)[at], people) }
+  }
+
   claim every at, place in places {
     if people.regions.has(place.site.region) {
       is_taken_over(place, (old places)[at], people)
@@ -45,6 +69,7 @@ pub fn take_over(edit places: [Place], people: People, picked: Set<Int>, edit rn
         if people.regions[..done].has(other.site.region)
             or (at < index and other.site.region == region) {
           is_taken_over(other, (old places)[at], people)
+            and if picked.has(other.site.number) { is_translated(other, (old places)[at], people) }
         } else {
           other == (old places)[at]
         }
@@ -63,6 +88,10 @@ pub fn take_over(edit places: [Place], people: People, picked: Set<Int>, edit rn
 fn adopt(edit record: Lineage, kind: Kind, people: People, is_picked: Bool, edit rng: random.Rng) {
   claim record.is_work_of(people, old record) and record.steps.size > old record.steps.size
   claim record.name().is_in(people.language.name)
+  claim if is_picked and people.has_learned((old record).name()) {
+    record.translates(old record, people.language)
+      and record.steps.size == old record.steps.size + 1
+  }
 
   found = record.name()
   if adoption.can_translate(found, people) {

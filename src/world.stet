@@ -117,6 +117,13 @@ pub fn World.settle(edit self, calling: Calling?, described: Description = Descr
       }
   }
 
+  // They translate each picked name, and do nothing more to it than tell it from a namesake.
+  claim every at, place in @places {
+    if described.picks(place) {
+      is_as_promised(place, (old @places)[at], @settlers[@settlers.size - 1])
+    }
+  }
+
   people = @next_people(calling, described)
   settling.take_over(edit @places, people, described.picked, edit @rng)
 
@@ -131,9 +138,17 @@ pub fn World.settle(edit self, calling: Calling?, described: Description = Descr
 
 // A name, words and an order are drawn even if they were given, so the rest comes out the same.
 fn World.next_people(edit self, calling: Calling?, described: Description) -> People {
+  proved require every place in @places {
+    if described.picks(place) { place.can_be_picked() }
+  }
+
   claim identical(self, World { ..old self, spent_names: @spent_names, rng: @rng })
   claim could_have_learned(result, @settlers) and result.language.is_screened()
   claim is_as_described(result, described) and languages.are_distinct(result.language.words)
+  claim result.settles_each_once()
+  claim every place in @places {
+    if described.picks(place) { settling.can_translate(place, result) }
+  }
 
   accent = described.accent else @accents[@settlers.size % @accents.size]
   drawn_name = sounds.spell(languages.coin_unused(accent, 2, @spent_names, edit @rng))
@@ -168,12 +183,26 @@ fn World.next_people(edit self, calling: Calling?, described: Description) -> Pe
     people.learn(local, meanings, edit @rng)
   }
 
-  for place in @places {
+  for done, place in @places {
+    invariant people.regions == regions and could_have_learned(people, @settlers)
+    invariant every other in @places[..done] {
+      if described.picks(other) { settling.can_translate(other, people) }
+    }
+
     if not described.picks(place) { continue }
     people.learn_name(place.name() else panic("a picked place has a name"))
   }
 
   people
+}
+
+spec fn is_as_promised(place: Place, earlier: Place, people: People) -> Bool {
+  place.lineage is some(now)
+    and earlier.lineage is some(was)
+    and now.translates(was, people.language)
+    and every at in was.steps.size + 1..now.steps.size {
+      now.steps[at].change is :distinguished(..)
+    }
 }
 
 spec fn is_as_described(people: People, described: Description) -> Bool {

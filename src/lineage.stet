@@ -149,6 +149,7 @@ pub fn Lineage.distinguish(
     and word == distinction
     and numbers.size == rivals.size
     and every at, rival in rivals { numbers[at] == rival.number }
+  claim if (old self).name().is_teachable() { @name().is_teachable() }
 
   name = @name().qualified(language.word(distinction.word()))
   @steps.push(Step {

@@ -4,7 +4,7 @@ import ./island { Region, Site }
 import ./languages { Language }
 import ./lineage { Step }
 import ./names { Part }
-import ./places { Place, all_continue, are_distinct }
+import ./places { Place, all_continue, all_stay_pickable, are_distinct }
 
 pub fn are_namesakes(a: Place, b: Place) -> Bool {
   // The other claims rest on this function, so a slip in it would leave them all true.
@@ -29,7 +29,7 @@ pub spec fn are_all_apart(places: [Place]) -> Bool {
 pub fn tell_apart(edit places: [Place], language: Language) {
   proved require are_distinct(places) and are_all_true(places)
   claim are_all_apart(places) and are_all_true(places)
-  claim all_continue(places, old places)
+  claim all_continue(places, old places) and all_stay_pickable(places, old places)
 
   // It isn't enough for one of two namesakes to give way.
   claim every at in 0..places.size {
@@ -41,7 +41,7 @@ pub fn tell_apart(edit places: [Place], language: Language) {
   while find_namesake(places) is some(first) {
     invariant are_all_true(places)
     invariant every at, place in places { only_gained_words(place, old places, at, language.name) }
-    invariant all_continue(places, old places)
+    invariant all_continue(places, old places) and all_stay_pickable(places, old places)
     invariant every at in 0..places.size {
       places[at] == (old places)[at] or gained_a_word(places[at], (old places)[at])
     }
@@ -76,7 +76,7 @@ fn find_namesake(places: [Place]) -> Int? {
 fn split_group(edit places: [Place], first: Int, language: Language) {
   proved require has_namesake(places, first) and are_distinct(places) and are_all_true(places)
   claim are_all_true(places)
-  claim all_continue(places, old places)
+  claim all_continue(places, old places) and all_stay_pickable(places, old places)
   claim every at in 0..places.size {
     if are_namesakes((old places)[first], (old places)[at]) {
       is_told_apart(places[at], old places, at, language.name)
@@ -95,7 +95,7 @@ fn split_group(edit places: [Place], first: Int, language: Language) {
 
   noticed = distinctions.noticed_about(places[first].site.kind)
   for done, at in group {
-    invariant all_continue(places, old places)
+    invariant all_continue(places, old places) and all_stay_pickable(places, old places)
     invariant are_all_true(places)
     invariant every other in 0..places.size {
       if group[..done].has(other) {

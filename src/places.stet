@@ -49,3 +49,9 @@ pub spec fn are_distinct(places: [Place]) -> Bool {
 pub spec fn all_continue(places: [Place], earlier: [Place]) -> Bool {
   places.size == earlier.size and every at in 0..places.size { places[at].continues(earlier[at]) }
 }
+
+pub spec fn all_stay_pickable(places: [Place], earlier: [Place]) -> Bool {
+  places.size == earlier.size and every at in 0..places.size {
+    if earlier[at].can_be_picked() { places[at].can_be_picked() }
+  }
+}

@@ -45,6 +45,8 @@ pub type Session {
 }
   // No command loses what was recorded, as it would by starting the history again.
   claim every method { all_continue(@history.places, old @history.places) }
+  // A promise can still be kept, whatever has happened to the name since it was picked.
+  claim world.can_keep_picks(@history.places, @next_wave)
 
 pub fn Session.new(seed: Int) -> Session uses nothing { Session { history: World(seed) } }
 
@@ -70,6 +72,11 @@ fn Session.obey(edit self, verb: Str, operand: Str) -> Text {
   // Looking changes nothing of the history, not even the dice that will decide the rest of it.
   claim if Command.from_name(verb.lower_ascii()) is not some(:name | :survey | :settle) {
     identical(@history, old @history)
+  }
+
+  // Only a wave uses a pick up.
+  claim if Command.from_name(verb.lower_ascii()) is not some(:settle) {
+    every number in old @next_wave.picked { @next_wave.picked.has(number) }
   }
 
   command = Command.from_name(verb.lower_ascii())
@@ -196,6 +203,16 @@ fn calling_hint() -> Text {
 }
 
 fn Session.settle(edit self, operand: Str) -> Text {
+  // This wave keeps every promise, and the one after is bound by none.
+  claim if succeeds {
+    @next_wave.picked.is_empty() and every at, place in old @history.places {
+      if (old @next_wave).picks(place) {
+        @history.settlers.last() is some(newcomers)
+          and world.is_as_promised(@history.places[at], place, newcomers)
+      }
+    }
+  }
+
   calling = Calling.from_name(operand.lower_ascii())
   if calling is none and not operand.is_empty() { fail refusal(calling_hint()) }
 
@@ -249,6 +266,19 @@ fn Session.give_order(edit self, operand: Str) -> Text {
 }
 
 fn Session.pick(edit self, operand: Str) -> Text {
+  claim succeeds
+    == (not operand.is_empty()
+      and (any place in @history.places { is_meant(place, operand) })
+      and every place in @history.places {
+        if is_meant(place, operand) { place.can_be_picked() }
+      })
+
+  claim if succeeds {
+    every place in @history.places {
+      @next_wave.picks(place) == ((old @next_wave).picks(place) or is_meant(place, operand))
+    }
+  }
+
   if operand.is_empty() {
     fail refusal("Type translate and a place, as in translate 3.")
   }
@@ -258,7 +288,16 @@ fn Session.pick(edit self, operand: Str) -> Text {
     fail refusal(why_not_picked(place))
   }
 
-  for place in meant { @next_wave.picked.add(place.site.number) }
+  for done, place in meant {
+    invariant every number: Int {
+      @next_wave.picked.has(number)
+        == ((old @next_wave).picked.has(number)
+          or any other in meant[..done] { other.site.number == number })
+    }
+
+    @next_wave.picked.add(place.site.number)
+  }
+
   lines = meant.map(
     place => wrap("The next wave will translate no. {place.site.number}, {place.title()}.")
   )

@@ -10,7 +10,7 @@ import ./lineage { Lineage, Naming }
 import ./names { Name }
 import ./namesakes
 import ./peoples { Calling, People }
-import ./places { Place, all_continue, are_distinct }
+import ./places { Place, all_continue, all_stay_pickable, are_distinct }
 import ./prose { capitalize }
 import ./settling
 import ./sounds
@@ -74,6 +74,7 @@ pub fn World.name_place(edit self, at: Int, take name: Name) {
   claim @places[at].lineage is some(record)
     and record.origin.name == old name
     and record.origin.occasion == @places[at].happening.story
+  claim all_stay_pickable(@places, old @places)
 
   @places[at].lineage = Lineage(Naming { name, occasion: @places[at].happening.story })
   namesakes.tell_apart(edit @places, languages.english())
@@ -81,7 +82,11 @@ pub fn World.name_place(edit self, at: Int, take name: Name) {
 
 // Names each place that's still unnamed, after what happened there.
 pub fn World.survey(edit self) {
+  claim all_stay_pickable(@places, old @places)
+
   for at in 0..@places.size {
+    invariant all_stay_pickable(@places, old @places)
+
     if @places[at].lineage is not none { continue }
     ideas = @places[at].ideas()
     pick = @rng.below(ideas.size)
@@ -99,9 +104,7 @@ pub fn World.is_taken(self, name: Str) -> Bool {
 pub fn World.settle(edit self, calling: Calling?, described: Description = Description {}) {
   require @unnamed_count() == 0
   require if described.name is some(name) { not @is_taken(name) }
-  require every place in @places {
-    if described.picks(place) { place.can_be_picked() }
-  }
+  proved require can_keep_picks(@places, described)
 
   claim @settlers.size == old @settlers.size + 1
   claim identical(@settlers[..@settlers.size - 1], (old @settlers)[..])
@@ -138,10 +141,7 @@ pub fn World.settle(edit self, calling: Calling?, described: Description = Descr
 
 // A name, words and an order are drawn even if they were given, so the rest comes out the same.
 fn World.next_people(edit self, calling: Calling?, described: Description) -> People {
-  proved require every place in @places {
-    if described.picks(place) { place.can_be_picked() }
-  }
-
+  proved require can_keep_picks(@places, described)
   claim identical(self, World { ..old self, spent_names: @spent_names, rng: @rng })
   claim could_have_learned(result, @settlers) and result.language.is_screened()
   claim is_as_described(result, described) and languages.are_distinct(result.language.words)
@@ -196,7 +196,13 @@ fn World.next_people(edit self, calling: Calling?, described: Description) -> Pe
   people
 }
 
-spec fn is_as_promised(place: Place, earlier: Place, people: People) -> Bool {
+pub spec fn can_keep_picks(places: [Place], described: Description) -> Bool {
+  every place in places {
+    if described.picks(place) { place.can_be_picked() }
+  }
+}
+
+pub spec fn is_as_promised(place: Place, earlier: Place, people: People) -> Bool {
   place.lineage is some(now)
     and earlier.lineage is some(was)
     and now.translates(was, people.language)

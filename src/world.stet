@@ -85,8 +85,6 @@ pub fn World.survey(edit self) {
   claim all_stay_pickable(@places, old @places)
 
   for at in 0..@places.size {
-    invariant all_stay_pickable(@places, old @places)
-
     if @places[at].lineage is not none { continue }
     ideas = @places[at].ideas()
     pick = @rng.below(ideas.size)

@@ -66,7 +66,8 @@ That ends with:
 ### A people of your own
 `people`, `word`, `sounds` and `order` describe the next wave. Use any of them, at any time. The
 next `settle` uses them up, and chance decides whatever you left out. Your people still translate
-only what they've learned from the locals. On island 2, type:
+only what they've learned from the locals, unless you pick a name for them (see below). On island 2,
+type:
 
     name Goat Hill
     people Sindar
@@ -98,6 +99,29 @@ Then you can see what they made of it, and all of their language (shortened here
         ...
     Other words: a=neme an=rir anchor=then and=methe angry=mithi at=nerthar
     ...
+
+### Picking a name to be translated
+`translate PLACE` makes sure that the next wave translates a name, even if they're raiders. On
+island 40, type:
+
+    name Goat Hill
+    people Cymry
+    word goat gafr
+    word hill bryn
+    survey
+    translate 1
+    settle raiders
+
+The words that they pick up for it help them with other names too (shortened here):
+
+    1.  Goat Hill > Bryn Gafr (translated: 'goat hill')
+    ...
+    10. Hat Hill > Bryn Levu (translated: 'hat hill')
+
+Pick as many places as you like, and the next `settle` uses them all up. They translate the name
+that the place has when they come, and add a word if that leaves it with a namesake. You can't pick
+a name that has a borrowed part, which the locals can no longer explain, or a word with an
+apostrophe, such as "Mabel's", which is taken for somebody's name.
 
 ### Rude words
 Settlers keep a few English slurs and obscenities out of the words that they coin and borrow. Only
@@ -151,12 +175,20 @@ the commands that return. What's printed from that record is only tested.
 9. Every word of a wave's language that you didn't give has only the wave's sounds. Every borrowing
    on record has only the sounds of the wave that made it, and perhaps a and i. That those two come
    only from the screen is only tested.
+10. `translate` picks just the places that you mean, and a pick lasts until the next wave. That wave
+    translates the name that the place has by then, part for part, into its own language and order,
+    and does nothing more to it than add distinguishing words. A named place is refused only if a
+    name that you meant has a borrowed part or somebody's name in it. Which places a PLACE means,
+    which words count as somebody's name, that the reply lists the places picked, and that the words
+    are spelled as the wave spells them, are only tested.
+11. `translate` changes nothing of the history or its random numbers, and a wave leaves no pick
+    behind it.
 
 ## What's only tested
 Tests watch generated and fixed games, move by move (src/games.tests). Each is played with invented
-waves, and again with waves that are described:
-- The record is checked against rules 1 to 4 and 7 to 9, and each wave's choices against what it had
-  learned.
+waves, and again with waves that are described and may have names picked for them:
+- The record is checked against rules 1 to 4 and 7 to 10, and each wave's choices against what it
+  had learned.
 - Every word of the gazetteer, and of the reports of waves and namesakes, is compared with what a
   witness of those moves would say, including the years, the reasons and the counts.
 - The guide names the locals' language, gives the meaning that they hear, and knows nothing of what
@@ -164,9 +196,10 @@ waves, and again with waves that are described:
 - Every wave's glossary is compared with a search of the present names.
 
 Other tests cover how names are read, borrowed, screened and mistaken, that describing a wave leaves
-the rest to chance as before, the examples above, and a very long name, history and vocabulary in
-the built program.
+the rest to chance as before, that a pick overrules chance without skipping a draw, the examples
+above, and a very long name, history and vocabulary in the built program.
 
 Indexes and arithmetic that the compiler can't prove safe are checked at run time. So is it that a
 place is named only once, that nobody settles until all are named, that no wave settles under a
-given name that's taken, and that a language has each word that's asked of it.
+given name that's taken, and that a language has each word that's asked of it, including those of a
+picked name.

@@ -129,60 +129,60 @@ a short list is screened, so a rude word may still slip through. What you type s
 that includes the words that you give a people, until somebody borrows them.
 
 ## What's proved
-The numbers are those of the rules in NOTES.md. The proofs are about the record of a history, and
-the commands that return. What's printed from that record is only tested.
+The proofs are about the record that the program keeps of a history. These gaps apply to every rule:
+- **Typing and printing** are only tested. That includes how a line is read, that it reaches the
+  right command, which places a PLACE means, and all that's printed from the record.
+- **How a name is written** is only tested. The proofs follow each part's meaning, language and
+  sounds. They don't show that its letters match those sounds or the glossary, or that the parts
+  come out in the right order.
+- **Which letters count** when two names or words are compared is only tested.
+- **That a command finishes** is only tested. The proofs say what's true once it has.
 
-1. No command changes or loses a place's original naming, or any step recorded since. The present
-   name is the result of the last step, and each step's name comes from the name before it:
-   - A borrowing has only parts of the old name, none of them understood any more. Which of the
-     settlers' sounds they then have, and that they keep their order, are only tested.
-   - A mistake has one or two words of the settlers' language, which mean something other than the
-     parts that they replace, and sound like them within the program's own limit. It may keep one
-     part as it was. The measure of likeness is only tested.
-   - A name that's lengthened or told apart gains one word and keeps the rest, and one that's cut
-     short keeps one of its parts.
+The numbers are those of the rules in NOTES.md.
 
-   A wave adds a step to every name in the districts that it settles, and to no other, and each of
-   those steps is credited to it. That no two waves have the same name is only tested.
-2. Every translation was made by a wave that had learned each part of the name, none of it a
-   borrowed sound, and has the same meanings, part for part. A name is cut down only to its word for
-   a kind of place, by a wave that had learned that word, and never to a borrowed sound. A wave has
-   learned words only from the languages of the districts that it settles, which are those of their
-   latest settlers, or English before any. All that's understood of a name is in its district's
-   language. That settlers do learn, translate and cut, that the kind is the place's own, and that a
-   word is spelled as their language spells it, are only tested.
-3. Once a naming or a wave is over, no two places in a district have the same name. When places are
-   told apart, every one that has a namesake gains a word. That the telling apart always finishes,
-   and which letters of a name count in the comparing, are only tested.
-4. A distinguishing word is judged against all the places in the district that have the name at that
-   moment, and the record lists just those, of which there's at least one. The word is true of the
-   place beside each of them, and isn't true of them. Each word has the test that a reader would
-   expect, and the reason that goes with it, as 'upper' has "it stands higher". That the map and the
-   scenes show the same measures is only tested.
+1. No command changes or loses a place's original naming, or any step since. The present name is the
+   result of the last step, and each step's name comes from the name before it:
+   - A borrowing has only parts of the old name, none of them understood any more. That it sounds
+     like the old name is only tested.
+   - A mistake has one or two of the settlers' words, and may keep one part of the old name. The
+     words mean something other than the parts that they replace, and sound like them by the
+     program's own measure, which is only tested.
+   - A name that's lengthened or told apart gains one word and keeps the rest. One that's cut short
+     keeps one of its parts.
+
+   A wave adds a step to every name in the districts that it settles, and to no other. The record
+   credits those steps to the wave by its name. That no two waves share a name is only tested.
+2. A wave translates a name only if it has learned every part, and none is a borrowed sound. The
+   translation has the same meanings, part for part. A wave cuts a name down only to a word that it
+   has learned for a kind of place, such as 'hill'. It learns words only from the languages spoken
+   in the districts that it settles, and all that's understood of a name is in its district's
+   language. That settlers ever learn, translate or cut by chance, and that the kind is the place's
+   own, are only tested.
+3. After a naming or a wave, no two places in a district have the same name. When namesakes are told
+   apart, each of them gains a word.
+4. A distinguishing word is true of the place, and false of every other in the district that had the
+   name at that moment. The record lists just those places, and there's at least one. Each word
+   means what you'd expect, and has the reason to match, as 'upper' has "it stands higher".
 5. The guide, the gazetteer and the glossary are only tested.
-6. A command that's refused changes nothing, and none but `name`, `survey` and `settle` changes the
-   history or its random numbers. The compiler checks that a game can't read the clock, a file or
-   anything else but its seed and its commands.
-7. No borrowing on record spells a screened run, even across its parts, and nor does any word that a
-   wave coined. That the list has the right seven runs, that a borrowing changes just the right
-   vowel and always finishes, and that a name spells a wave's words as their language does, are only
-   tested.
-8. A wave has the name, the words, the sounds and the order that it was settled with, and no two of
-   its meanings share a word. Its language spells a word of yours exactly as it was given. A word is
-   refused as a repeat just when another meaning has it, and giving one changes no other. How the
-   four commands are read and reach the next `settle`, which letters of a word count in the
-   comparing, and that names are spelled with those words, are only tested.
-9. Every word of a wave's language that you didn't give has only the wave's sounds. Every borrowing
-   on record has only the sounds of the wave that made it, and perhaps a and i. That those two come
-   only from the screen is only tested.
+6. A command that's refused changes nothing. Only `name`, `survey` and `settle` change the history
+   or its random numbers. A game can't read the clock, a file or anything else but its seed and its
+   commands. It isn't proved that looking leaves your description of the next wave alone, or that it
+   picks no place.
+7. No borrowing spells a screened run of letters, even across its parts, and nor does any word that
+   a wave coined. That the list has the right seven runs, and that a borrowing changes just the
+   right vowel, are only tested.
+8. A wave has the name, the words, the sounds and the order in its description, and no two of its
+   meanings share a word. A word is refused as a repeat just when you've given it for another
+   meaning, and giving one changes no other. That `people`, `word`, `sounds` and `order` build that
+   description, and that `settle` uses it, are only tested.
+9. A wave's coined words have only its own sounds. So do its borrowings, but for a and i. That those
+   two come only from the screen is only tested.
 10. `translate` picks just the places that you mean, and a pick lasts until the next wave. That wave
-    translates the name that the place has by then, part for part, into its own language and order,
-    and does nothing more to it than add distinguishing words. A named place is refused only if a
-    name that you meant has a borrowed part or somebody's name in it. Which places a PLACE means,
-    which words count as somebody's name, that the reply lists the places picked, and that the words
-    are spelled as the wave spells them, are only tested.
-11. `translate` changes nothing of the history or its random numbers, and a wave leaves no pick
-    behind it.
+    translates the name that the place has by then, part for part, into its own language, and does
+    nothing more to it than add distinguishing words. The translation is recorded with the wave's
+    word order. A named place is refused only if a name that you meant has a borrowed part or
+    somebody's name in it. Which words count as somebody's name is only tested.
+11. `translate` changes nothing of the history or its random numbers, and no pick outlasts a wave.
 
 ## What's only tested
 Tests watch generated and fixed games, move by move (src/games.tests). Each is played with invented
@@ -199,7 +199,8 @@ Other tests cover how names are read, borrowed, screened and mistaken, that desc
 the rest to chance as before, that a pick overrules chance without skipping a draw, the examples
 above, and a very long name, history and vocabulary in the built program.
 
-Indexes and arithmetic that the compiler can't prove safe are checked at run time. So is it that a
-place is named only once, that nobody settles until all are named, that no wave settles under a
-given name that's taken, and that a language has each word that's asked of it, including those of a
-picked name.
+Some things are checked at run time, and the program stops if one is false:
+- A place is named only once, and nobody settles until all are named.
+- No wave settles under a name of yours that's already taken.
+- A language has each word that's asked of it, including those of a picked name.
+- Indexes and arithmetic stay in range, where the compiler can't prove it.

@@ -34,3 +34,50 @@ README.md or NOTES.md allows each of these, but a player could mind.
 4. **North Haven can lie south of two other Havens.** On island 7, type `name Haven` four times.
    Little Haven and Great Haven both lie north of North Haven, in the same district. Rule 4 allows
    it, and the owner has settled that rule once already.
+
+## 2027-01-08, at 828ca7b
+One small bug found. This review looked where the one above didn't.
+
+### Bug
+1. **`order` or `word` for one wave can change who comes after them.**
+   - Input: on island 5, type `survey`, `order hill goat`, `settle`, `settle`.
+   - Right answer: the second wave is the Honka, in year 356, as it is without the `order` line.
+     NOTES.md says that a displaced word or order "still counts as drawn, so no later draw comes out
+     differently for it". Its exception for a coined word that equals the player's doesn't apply.
+   - What it did: the second wave is the Dochin, in year 313. That one line changed a later wave's
+     name, year or calling in 86 of 500 three-wave games.
+   - `word` does it more rarely. On island 100, `word hill amon` before the first of three `settle`s
+     turns the third wave from Aku raiders in 405 into Bego farmers in 422. The first wave doesn't
+     coin amon there.
+   - The ticket that added these commands said only of `people` that it changes nothing else, so the
+     owner may prefer to promise less in NOTES.md.
+
+### What was tried
+- The maps of 20,000 islands. Each shows all 15 numbers, with the right symbol by each.
+- 3,000 random games of up to eight waves, with described peoples, picks, and awkward words such as
+  "psst", "queue" and "HERO", checked from the printed text. Every printed name, typed back, found
+  just its places. The guide dealt with every word of every name, and agreed with the gazetteer.
+  Each "In all" spelled its name, each borrowing was one word of one to four syllables, and no reply
+  was wider than 80 columns.
+- 500 games played with and without one `people`, `word` or `order`. Neither `people` nor a word for
+  a meaning that isn't on the island changed any wave's year or calling, or a later wave's name.
+- A real terminal, and pipes fed a piece at a time, with a letter split between two writes, an arrow
+  key, Ctrl-D and an interrupt. Each reply came before the next line was typed.
+- The largest and smallest seeds, replaying a random island by its number, closed input, and output
+  to a full device, which is reported.
+
+### For the owner to decide
+None of these is clearly ruled out, but a player could mind. The earlier four are still open.
+1. **A people seem to have sounds that they weren't given.** On island 4, after
+   `sounds p t k s h m n -t -s -k a i u`, `survey` and `settle`, their word for sad is pakhi. It's k
+   and then h, but it reads as the sound kh, which is how `word` would take it. With those sounds, a
+   new name had kh, sh or th in 157 of 200 one-wave games.
+2. **A suggestion that's copied almost exactly keeps its letter for good.** On island 1,
+   `name b) Tear Landing` picks the suggestion. But `name b Tear Landing`, `name b. Tear Landing`
+   and `name b) Tear Landing.` all call the place "B Tear Landing", and a place is named only once.
+3. **Asking for the calling that would have come anyway changes the history.** On island 1, `survey`
+   and `settle` bring Hamun traders in year 171, and then the Ludur. With `settle traders`, the
+   Hamun come in year 77, and then the Pure. So a player can't replay an island from its reports,
+   unless they remember which callings they typed.
+4. **A word that begins with an apostrophe gets no capital.** `name 'arry's hill` gives
+   "'arry's Hill", and `people 'ewa` gives "the 'ewa".

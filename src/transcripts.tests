@@ -1149,3 +1149,156 @@ test "translate takes a place that has a name" {
     Type settle for another wave, or guide to visit centuries later.
     """)
 }
+
+test "a people who were given t, s and h don't spell th or sh" {
+  check_transcript(45, """
+    > sounds p t k s h m n -t -s -k a i u
+
+    > survey
+
+    > settle
+    YEAR 91. The Paki come as farmers, and settle the whole island. They learn as
+    much as can be learned over a fence.
+
+    The West End
+    1.  Little Priest Creek > Nusis Tinu Kik (translated: 'little priest creek')
+    2.  Clock Landing > Kanaknanat (borrowed) > Tinus Kanaknanat ('landing' added
+        again)
+    3.  Shirt Marsh > Inu Kit (translated: 'shirt marsh')
+    4.  Wind Hill > Minahina (borrowed)
+    5.  Great Priest Creek > Paniskanik (borrowed)
+
+    The Midlands
+    6.  Little Boot Creek > Nusis Paka Kik (translated: 'little boot creek')
+    7.  Great Boot Creek > Putkanik (borrowed)
+    8.  Heron Marsh > Hanamanas (borrowed)
+    9.  Lucky Pig Landing > Nukpiknanat (borrowed)
+    10. Hungry Goat Hill > Hukahina (borrowed) > Hu Kahi (mistaken for their own
+        'anchor cow')
+
+    The East End
+    11. Quick Cheese Hill > Katihina (borrowed)
+    12. Midnight Landing > Mitnananat (borrowed) > Mi Tana (mistaken for their own
+        'egg cake')
+    13. Battle Marsh > Inu Muta (translated: 'battle marsh')
+    14. Rum Landing > Numananat (borrowed)
+    15. Loud Frog Creek > Nusis Usi Pimu (translated: 'loud frog creek')
+
+    Type settle for another wave, or guide to visit centuries later.
+
+    > glossary
+    The Paki came as farmers in year 91.
+        anchor: kahi, in no. 10
+        battle: muta, in no. 13
+        boot: paka, in no. 6
+        cake: mi, in no. 12
+        cow: hu, in no. 10
+        creek: nusis, in no. 1, no. 6 and no. 15
+        egg: tana, in no. 12
+        frog: usi, in no. 15
+        landing: tinus, in no. 2
+        little: kik, in no. 1 and no. 6
+        loud: pimu, in no. 15
+        marsh: inu, in no. 3 and no. 13
+        priest: tinu, in no. 1
+        shirt: kit, in no. 3
+    Other words: a=ihu an=ha and=is angry=pit apple=muhus at=kita axe=itas
+    baby=paha barrel=kima basket=kinik bear=mat beard=ka bed=mupuk bee=pus
+    bell=punu bishop=kuna bitter=patu black=sahis blind=kas blue=tipu boat=samik
+    bold=mikas bone=hit book=matus bottle=kisat brave=tusmu bread=mu bride=tista
+    bridge=kustus broken=kis broom=sakas brother=piti bucket=tahu burnt=pis
+    butter=hat by=huk candle=muk cart=paki cat=mak chair=nipi cheese=tihi
+    clock=nus coat=kat cold=hapi cook=sitit crab=as crooked=mas crow=pitat
+    crown=miput cup=inut dance=su dead=nuk devil=tikis doctor=hunak dog=titik
+    door=huma dragon=sus dream=atu drum=suti drunken=manit duck=mikuk early=sukka
+    east=taki eel=puk empty=nika faithful=nut fat=sipu feather=hani fiddle=ana
+    fire=nahu fish=nis flag=kus fog=sis fool=pat fox=kati ghost=anu giant=tis
+    goat=pistas gold=hahu goose=uk grandmother=tutuk great=ti green=kiki grey=akmu
+    gull=nusut hammer=his hare=satu harp=hut hat=susit hen=tik heron=sa hill=hi
+    holy=hihas honey=mukuk hope=puhit horse=muhi hungry=hasu hunter=simu in=tisi
+    ink=tasus judge=kuk kettle=histu key=ik king=nuhat kiss=pati knife=sahi
+    ladder=it lamp=kuttis late=hiki letter=nuhu lonely=misik lost=tak lower=kunas
+    lucky=tukis mad=nahi map=huski mermaid=sas merry=sit midnight=satuk milk=pas
+    miller=kustu mirror=muhis moon=muhu mouse=aski mud=sisu mule=tas needle=husu
+    net=himu north=tu oar=titmi of=muna old=kisuk on=suhi onion=saku otter=sitmu
+    owl=sana ox=tusuk patient=nima pearl=kak pie=maki pig=niku pillow=ina
+    pirate=mata plough=mapuk poet=kuput point=kuku proud=amut quarrel=hus
+    queen=taput quick=kut rain=sunas rat=muma red=ninus ring=tusu rope=mut rum=nit
+    sad=susu sailor=nuna saint=ni salt=tapi sandy=nitsi seal=nasis secret=sut
+    shadow=himi sheep=papu shepherd=tutu silent=pustu silver=tastus sister=muttu
+    sleepy=mumit smoke=kutu snake=hakat soldier=umu song=kama soup=sakpik
+    south=sik spider=tihu spoon=huhit star=nihi stony=nisi stubborn=mik sun=susi
+    swan=utsa sweet=nipa sword=us tailor=mikti tea=inik tear=kunuk the=put
+    thief=pik thunder=suhu to=nak toad=pa toe=suna tooth=amak tree=sata turnip=tuk
+    uncle=sapa upper=pu west=nuki wet=pipi whale=nikka wheel=hakku white=putik
+    wicked=ama widow=ipas wind=pupik wine=ta wise=hunu witch=ani wolf=tusut
+    wool=ki
+    """)
+}
+
+test "a sound is left out before a borrowing is screened, but not from the player's words" {
+  check_transcript(2, """
+    > name Fan Gate
+
+    > name Hat Hill
+
+    > name Goat Hill
+
+    > name Sun Garden
+
+    > name Pack Horse
+
+    > sounds f g t k h s b n th -n -t -k -th a i u
+
+    > word hill akha
+
+    > word goat anga
+
+    > survey
+
+    > translate 3
+
+    > settle raiders
+    YEAR 109. The Agi come as raiders, and settle the whole island. They ask each
+    name once, of someone who is running away.
+
+    The West End
+    1.  Fan Gate > Figat (borrowed) > Figat Akha ('hill' added)
+    2.  Hat Hill > Hathina (borrowed) > Hathina Tihi ('landing' added)
+    3.  Goat Hill > Anga Akha (translated: 'goat hill')
+    4.  Sun Garden > Suganatan (borrowed)
+    5.  Pack Horse > Bahanath (borrowed)
+
+    The Midlands
+    6.  Oar Landing > Ananantin (borrowed) > Ananantin Tihi ('landing' added
+        again)
+    7.  Ladder Hill > Nutin Akha (translated: 'ladder hill')
+    8.  Goose Marsh > Guthnanasa (borrowed)
+    9.  Sleepy Seal Landing > Sansinantin (borrowed) > Sathin Anin (mistaken for
+        their own 'needle brother')
+    10. Kettle Creek > Katankanik (borrowed) > Kana Nik (mistaken for their own
+        'midnight kiss')
+
+    The East End
+    11. Lost Boot Creek > Nathbutkanik (borrowed) > Nathbutkanik Uba ('creek'
+        added again)
+    12. Proud Cat Landing > Bankatnantin (borrowed) > Bankatnantin Tihi ('landing'
+        added again)
+    13. Lamp Marsh > Nananana (borrowed)
+    14. Tree Hill > Tanihina (borrowed) > Ani Hin (mistaken for their own 'mad
+        pirate')
+    15. Boot Creek > Butkanik (borrowed) > Buga Nik (mistaken for their own
+        'mirror kiss')
+
+    Type settle for another wave, or guide to visit centuries later.
+
+    > gazetteer 1
+    1.  Figat Akha, a hill in the West End
+        Year 1     Fan Gate. From the dredgers' log: "The wind takes the captain's
+                   hat, and it is last seen heading out to sea."
+        Year 109   Figat. The Agi don't know the English for 'gate', and keep the
+                   sound.
+                   Figat Akha. The Agi add their own akha 'hill'.
+        In all: fi (English 'fan') + gat (English 'gate') + akha (Agi 'hill').
+    """)
+}

@@ -43,6 +43,17 @@ pub fn any_accent(edit rng: random.Rng) -> Accent {
   }
 }
 
+// Sounds whose letters often meet and look like one sound, which may be among them too.
+pub fn crowded_accent(edit rng: random.Rng) -> Accent {
+  var begin = "g h k n s t", end = "-k -n -s -t"
+  for sound in ["kh", "ng", "sh", "th"] {
+    if rng.chance(0.2) { begin.add(" {sound}") }
+    if rng.chance(0.2) { end.add(" -{sound}") }
+  }
+
+  accents.parse("{begin} {end} a i u") else panic("those are enough")
+}
+
 // These run together into the same names, differ only by an apostrophe, have a screened run or no
 // vowel, or sound other than they're spelled.
 const awkward_words = "a aa a'a aaa aaaa aaaaa 'a ka ramon kar amon cunig fuk quix bryn shh"

@@ -240,6 +240,31 @@ fn check_description(move: Move) {
   }
 }
 
+// Someone who reads what the wave has coined and borrowed finds only the sounds that it was given.
+fn check_spellings(move: Move) {
+  people = move.people else return
+  accent = move.described.accent else return
+  own = accent.consonants + accent.endings + accent.vowels
+  language = people.language
+  var coined = language.words.keys()
+    .filter(meaning => not move.described.words.spellings.has(meaning))
+    .map(meaning => language.word(meaning).spelling)
+  if move.described.name is none { coined.push(language.name) }
+  for word in coined { expect strays(word, own) == [] }
+
+  for at in 0..15 {
+    for event in move.events(at) {
+      if event.step.change is not :borrowed { continue }
+      expect strays(event.step.name.written(), own + [:a, :i]) == []
+    }
+  }
+}
+
+// The sounds that a word seems to have, other than those allowed.
+fn strays(word: Str, allowed: [Sound]) -> List<Sound> {
+  sounds.read_as_spelled(word.lower_ascii()).filter(sound => not allowed.has(sound))
+}
+
 // A picked name is put into their words and order, and after that it's at most told apart.
 fn check_picks(move: Move) {
   people = move.people else return
@@ -256,6 +281,7 @@ fn play(seed: Int, namings: Namings, waves: [Calling]) {
   games.play(seed, namings, waves, move => {
     check_rules(move.after, move.before.places)
     check_description(move)
+    check_spellings(move)
     check_picks(move)
   })
 }
@@ -311,6 +337,20 @@ test "the rules hold after every naming and every wave" (
   waves: Waves,
 ) {
   play(seed, namings, waves)
+}
+
+test "a people spell only the sounds that they were given, however often two of those meet" (
+  seed: Int,
+  is_first: Bool,
+) {
+  var history = World(seed), rng = random.new(seed)
+  history.survey()
+  if not is_first { history.settle(none) }
+  before = history
+  described = Description { accent: games.crowded_accent(edit rng) }
+  history.settle(:raiders, described)
+  check_spellings(Move { before, after: history, people: history.settlers.last(), described })
+  check_rules(history, before.places)
 }
 
 test "the rules hold when every place is given the same name" {

@@ -24,8 +24,8 @@
    borrowings of them are.
 8. A wave uses exactly the word that the player gave it for a meaning, and no two of its meanings
    share a word. Capitals and apostrophes don't tell words apart.
-9. A wave that was given its sounds coins and borrows with no others, except for a vowel that the
-   screen changes.
+9. A wave that was given its sounds coins and borrows nothing that has or spells another, except for
+   a vowel that the screen changes.
 10. When the player is told that the next wave will translate a name, they do, word for word, in
     their own words and order. It's the name that the place has when they come, and rule 3 may then
     add a word to it.
@@ -75,6 +75,11 @@
   c, q and x. So "t'h" is the one sound th, and "qh" is kh.
 - Only spaces separate the sounds in `sounds`. The reply lists the consonants that begin syllables,
   then those that end them, and then the vowels, each in the order given.
+- Where two of a wave's given sounds would meet and spell kh, ng, sh or th, and that sound wasn't
+  given, with or without a hyphen, the first is left out. That goes for the words and the name that
+  they coin, and for a borrowing once it has worn down, even across its parts. Only then is a word
+  screened, or compared with their others. The player's words, and waves that weren't given sounds,
+  keep both.
 - Giving a wave a word doesn't teach it the locals' word for that meaning.
 - Picks add up, picking a place twice is the same as once, and the next `settle` that succeeds uses
   them all up.

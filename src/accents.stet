@@ -3,9 +3,13 @@ import random
 import ./sounds { Sound }
 
 // A syllable is a vowel, which may have a consonant before it and one of the `endings` after it.
-// The first vowel is the one that they slip between consonants.
-pub data Accent { consonants: List<Sound>, endings: List<Sound>, vowels: List<Sound> }
-  where consonants.size > 0 and vowels.size > 0
+// The first vowel is the one that they slip between consonants. `is_given` is true of the player's.
+pub data Accent {
+  consonants: List<Sound>,
+  endings: List<Sound>,
+  vowels: List<Sound>,
+  is_given: Bool = false,
+} where consonants.size > 0 and vowels.size > 0
 
 pub spec fn Accent.has(self, sound: Sound) -> Bool {
   @consonants.has(sound) or @endings.has(sound) or @vowels.has(sound)
@@ -56,7 +60,7 @@ pub fn parse(typed: Str) -> Accent? {
   }
 
   if consonants.size < min_consonants or vowels.size < min_vowels { return none }
-  Accent { consonants, endings, vowels }
+  Accent { consonants, endings, vowels, is_given: true }
 }
 
 // The sounds as the player would list them.
@@ -79,7 +83,26 @@ pub fn Accent.coin(self, syllables: Int, edit rng: random.Rng) -> List<Sound> {
     if is_closed and rng.choice(@endings) is some(ending) { word.push(ending) }
   }
 
-  word
+  @without_strays(word)
+}
+
+// Where two sounds would spell one that the player didn't give, the first is left out. `next` is
+// the sound that the word runs into, if any.
+pub fn Accent.without_strays(self, word: [Sound], next: Sound? = none) -> List<Sound> {
+  claim every sound in result { word.has(sound) }
+
+  var kept = List<Sound>()
+  for sound in reverse word {
+    if not @is_stray(sound, kept.first() else next) { kept.insert(0, sound) }
+  }
+
+  kept
+}
+
+fn Accent.is_stray(self, first: Sound, second: Sound?) -> Bool {
+  following = second else return false
+  seeming = sounds.misread(first, following) else return false
+  @is_given and not @consonants.has(seeming) and not @endings.has(seeming)
 }
 
 // Returns the nearest thing to a foreign word that this people can say. It always has a vowel.

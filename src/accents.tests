@@ -27,9 +27,10 @@ fn can_say(accent: Accent, word: [Sound]) -> Bool {
 
 test "a people can say whatever they borrow, clip or coin" (foreign: List<Sound>, seed: Int) {
   var rng = random.new(seed)
-  for accent in all + [games.any_accent(edit rng)] {
+  for accent in all + [games.any_accent(edit rng), games.crowded_accent(edit rng)] {
     borrowed = accent.adapt(foreign)
     expect can_say(accent, borrowed)
+    expect can_say(accent, accent.without_strays(borrowed))
     expect can_say(accent, accent.clip(borrowed, rng.between(1, 3)))
 
     own = accent.coin(rng.between(1, 3), edit rng)
@@ -39,11 +40,14 @@ test "a people can say whatever they borrow, clip or coin" (foreign: List<Sound>
 
 test "a list of sounds reads back as the accent that it was written from" (seed: Int) {
   var rng = random.new(seed)
-  for accent in all + [games.any_accent(edit rng)] { expect parse(accent.written()) == accent }
+  for accent in all + [games.any_accent(edit rng)] {
+    expect parse(accent.written()) == Accent { ..accent, is_given: true }
+  }
 }
 
 // Each kind of sound keeps its own order, however the kinds are mixed.
-expect parse("u -TH  ng\ti -n kh u sh -th ch th ng") == Accent("ng kh sh ch th", "th n", "u i")
+expect parse("u -TH  ng\ti -n kh u sh -th ch th ng")
+  == Accent { ..Accent("ng kh sh ch th", "th n", "u i"), is_given: true }
 
 expect parse("p t k m n a i {each("c", "q", "x", "ph", "ai", "-", "--n", "n-", "-e", "n,", "é")}")
   is none

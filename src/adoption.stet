@@ -60,6 +60,14 @@ pub fn borrow(name: Name, people: People) -> Name {
     }
   }
 
+  // The last sound of a part meets the first of the next.
+  for at in reverse 0..parts.size {
+    invariant are_said_in(parts, people.accent)
+
+    next = parts.get(at + 1)?.sounds.first()
+    parts[at].sounds = people.accent.without_strays(parts[at].sounds, next)
+  }
+
   for edit part in parts {
     invariant are_said_in(parts, people.accent)
 
@@ -67,8 +75,8 @@ pub fn borrow(name: Name, people: People) -> Name {
     part.is_fossil = true
   }
 
-  // This comes last, since wearing down and running together can both make a screened run. A
-  // changed vowel never makes another, so it ends.
+  // This comes last, since wearing down, running together and leaving a sound out can all make a
+  // screened run. A changed vowel never makes another, so it ends.
   loop {
     invariant are_said_in(parts, people.accent)
 

@@ -1,3 +1,4 @@
+import ./accents
 import ./samples { settlers }
 
 fn borrowed(typed: Str, accent: Int) -> Text {
@@ -21,6 +22,23 @@ expect borrowed("Bus Hither", 1) == "Bushather"
 // It's judged once the name has worn down, and a doubled consonant is said only once.
 expect borrowed("Bad Knee Old Red Goat Hill", 1) == "Badnagodhil"
 expect borrowed("Kick Kettle", 1) == "Kaketel"
+
+fn borrowed_with(typed: Str, given: Str) -> Text {
+  accent = accents.parse("{given} a e i o u") else panic("those are enough")
+  people = People { ..settlers(0, is_head_first: each(false, true)), accent }
+  borrow(names.parse(typed), people).written()
+}
+
+expect borrowed_with("Goat Hill", "g h l t n -l -t") == "Gohil"
+expect borrowed_with("Goat Hill", "g h l t n -l -t {each("th", "-th")}") == "Gothil"
+
+// A sound stays if the one that it would have met has worn away.
+expect borrowed_with("Tanka", "b g h t n -n") == "Taga"
+expect borrowed_with("Bananatanka", "b g h t n -n") == "Bananatan"
+
+// Leaving a sound out can make a screened run, or break one.
+expect borrowed_with("Fan Gate", "f g h t n -t -n") == "Figat"
+expect borrowed_with("Bus Hit", "b s h t n -s -t") == "Buhit"
 
 test "a name is translated only when all of it is understood" {
   var people = settlers(1, is_head_first: true)

@@ -40,6 +40,7 @@ pub fn any_accent(edit rng: random.Rng) -> Accent {
     consonants: rng.sample(consonants, sizes[0]),
     endings: rng.sample(consonants, sizes[1]),
     vowels: rng.sample(vowels, sizes[2]),
+    is_given: true,
   }
 }
 

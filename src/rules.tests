@@ -1,7 +1,7 @@
 // Plays whole games, and checks the rules in NOTES.md against the record. The checks are written
 // from the rules' words, and don't use the code that enforces them.
 import random
-import ./accents
+import ./accents { Accent }
 import ./adoption
 import ./descriptions { Description }
 import ./distinctions { Comparison }
@@ -57,12 +57,35 @@ fn without_runs(take spelling: Text) -> Text {
   spelling
 }
 
-// `word` starts with the sounds that were `said`, but for vowels that the screen could have
-// changed.
-fn starts_like(word: [Sound], said: [Sound]) -> Bool {
-  said.size <= word.size and every at, sound in said {
+// `word` has the sounds that were `said`, but for vowels that the screen could have changed.
+fn is_like(word: [Sound], said: [Sound]) -> Bool {
+  said.size == word.size and every at, sound in said {
     sound == word[at] or (word[at].is_vowel() and sound == if word[at] == :a { :i } else { :a })
   }
+}
+
+// Leaves out the first of two sounds that spell kh, ng, sh or th, if the player didn't give that.
+fn as_given(word: [Sound], accent: Accent) -> List<Sound> {
+  given = (accent.consonants + accent.endings).map(sound => sound.name)
+  var kept = List<Sound>()
+  for at, sound in word {
+    pair = "{sound.name}{word.get(at + 1)?.name else ""}"
+    is_stray = at + 1 < word.size and pair is "kh" | "ng" | "sh" | "th" and not given.has(pair)
+    if not (accent.is_given and is_stray) { kept.push(sound) }
+  }
+
+  kept
+}
+
+// The start of `source` that wore down to `part`, as it was before the screen.
+fn worn(source: Part, part: Part, accent: Accent) -> List<Sound>? {
+  adapted = accent.adapt(source.sounds)
+  for size in part.sounds.size..=adapted.size {
+    start = as_given(adapted[..size], accent)
+    if is_like(start, part.sounds) { return start }
+  }
+
+  none
 }
 
 // Each part is the start of one of the old parts as these people say it, and they keep their order.
@@ -74,11 +97,11 @@ fn check_borrowing(found: Name, made: Name, people: People) {
     skipped = sources[next..].find_where(source => {
       source.meaning == part.meaning
         and source.language == part.language
-        and starts_like(people.accent.adapt(source.sounds), part.sounds)
+        and worn(source, part, people.accent) is not none
     }) else panic("{part.spelling} isn't in {found.written()}")
 
-    adapted = people.accent.adapt(sources[next + skipped].sounds)
-    unscreened.add(sounds.spell(adapted[..part.sounds.size]))
+    start = worn(sources[next + skipped], part, people.accent) else panic("it was just found")
+    unscreened.add(sounds.spell(start))
     next += skipped + 1
     expect part.spelling == sounds.spell(part.sounds) and sounds.syllable_count(part.sounds) > 0
   }
@@ -352,6 +375,35 @@ test "a people spell only the sounds that they were given, however often two of 
   check_spellings(Move { before, after: history, people: history.settlers.last(), described })
   check_rules(history, before.places)
 }
+
+test "a people leave out just the first sound of each stray pair, once a word is finished" (
+  seed: Int,
+  is_head_first: Bool,
+) {
+  var rng = random.new(seed)
+  accent = games.crowded_accent(edit rng)
+  invented = Accent { ..accent, is_given: false }
+  var dice = copy rng
+  expect accent.coin(4, edit rng) == as_given(invented.coin(4, edit dice), accent)
+
+  people = samples.settlers(0, is_head_first)
+  for _ in 0..20 {
+    words = List.filled_by(
+      rng.between(1, 3),
+      _ => sounds.spell(invented.coin(rng.between(1, 3), edit rng)),
+    )
+    found = names.parse(words.join(" "))
+    made = adoption.borrow(found, People { ..people, accent })
+    check_borrowing(found, made, People { ..people, accent })
+
+    // The screen may change other vowels in the two, and `check_borrowing` has judged those.
+    in_full = adoption.borrow(found, People { ..people, accent: invented })
+    expect consonants(made.spoken().flat_map(part => part.sounds))
+      == consonants(as_given(in_full.spoken().flat_map(part => part.sounds), accent))
+  }
+}
+
+fn consonants(word: [Sound]) -> List<Sound> { word.filter(sound => not sound.is_vowel()) }
 
 test "the rules hold when every place is given the same name" {
   play(each(0..3), games.all_called(each(Typed.all)), Calling.all)

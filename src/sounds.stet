@@ -38,6 +38,15 @@ pub fn Sound.is_vowel(self) -> Bool { @manner == :vowel }
 
 pub fn spell(sounds: [Sound]) -> Text { sounds.map(sound => sound.name).join("") }
 
+// The one sound that these two seem to be when they're written side by side.
+pub table misread(first: Sound, second: Sound) -> Sound? {
+  :k | :h => :kh
+  :n | :g => :ng
+  :s | :h => :sh
+  :t | :h => :th
+  _  | _  => none
+}
+
 pub fn syllable_count(sounds: [Sound]) -> Int { sounds.count(sound => sound.is_vowel()) }
 
 // This is 0 for the same sound, about 2 for a near miss such as p and b, and at most 8.

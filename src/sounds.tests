@@ -9,6 +9,14 @@ expect ["the", "yellow", "Mabel's", "quay", "knight"].map(said)
 expect read_plainly("shang") == [:sh, :a, :ng]
 expect difference(:p, :b) < difference(:p, :k) < difference(:p, :l) < difference(:p, :a)
 
+test "two sounds read back as themselves, unless they're known to be misread" {
+  pair: List<Sound> = [each(Sound.all), each(Sound.all)]
+  match misread(pair[0], pair[1]) {
+    some(one) => expect read_plainly(spell(pair)) == [one]
+    none => expect read_plainly(spell(pair)) == pair
+  }
+}
+
 test "the difference between sounds is the same both ways" (a: Sound, b: Sound) {
   expect difference(a, b) == difference(b, a)
   expect (difference(a, b) == 0) == (a == b)

@@ -654,7 +654,7 @@ test "a people described in full, and their glossary a wave later" {
     12. Rat Landing > Lond Ris (translated: 'rat landing')
     13. Cart Marsh > Lo Lalo (translated: 'cart marsh')
     14. Pig Landing > Lond San (translated: 'pig landing')
-    15. Song Creek > Songerige (borrowed)
+    15. Song Creek > Sogerige (borrowed)
 
     Type settle for another wave, or guide to visit centuries later.
 
@@ -674,7 +674,7 @@ test "a people described in full, and their glossary a wave later" {
     12. Lond Ris > Lonris (borrowed)
     13. Lo Lalo > Lolalo (borrowed) > Lolalo Mil ('marsh' added again)
     14. Lond San > Lonsan (borrowed)
-    15. Songerige > Songerige (borrowed)
+    15. Sogerige > Sogerige (borrowed)
 
     Type settle for another wave, or guide to visit centuries later.
 

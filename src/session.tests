@@ -113,6 +113,12 @@ test "no mark beside a suggestion's letter makes it a name of its own" {
 
 expect title_after(each("name b)", "name (b)", "name b) Bottle Landing")) == "Bottle Landing"
 
+test "a suggestion that's copied almost exactly doesn't keep its letter" {
+  var game = Session.new(1)
+  line = each("name b Tear Landing", "name b. Tear Landing", "name b) Tear Landing.")
+  expect game.answer(line).starts_with("You write it on the map: Tear Landing.\n")
+}
+
 test "a name that only begins with a suggestion's letter is the player's own" {
   own = each("A Letter Landing", "B Flat", "Ab", "D")
   expect title_after("name {own}") == own

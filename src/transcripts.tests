@@ -1302,3 +1302,76 @@ test "a sound is left out before a borrowing is screened, but not from the playe
         In all: fi (English 'fan') + gat (English 'gate') + akha (Agi 'hill').
     """)
 }
+
+test "a suggestion's letter picks it only as a word by itself, before that same suggestion" {
+  check_transcript(155, """
+    > name Cold Whale Point
+    You write it on the map: Cold Whale Point.
+
+    2.  A creek in the West End, 36 feet above the tide and 350 paces across. The
+        ground is already green with weed.
+        An otter eats a fish at you, slowly, without once looking away.
+          a) Otter Creek
+          b) Fish Creek
+          c) Fat Otter Creek
+
+    > name b Fish Creek
+    You write it on the map: Fish Creek.
+
+    3.  A hill in the West End, 103 feet above the tide and 100 paces across. The
+        ground is black harbour mud.
+        The ship's boy buries an apple core and asks everyone to mind his tree.
+          a) Apple Hill
+          b) Tree Hill
+          c) Hope Hill
+
+    > name C. hope-hill.
+    You write it on the map: Hope Hill.
+
+    4.  A hill in the West End, 92 feet above the tide and 190 paces across. The
+        ground is sandy.
+        The wind takes the captain's hat, and it is last seen heading out to sea.
+          a) Hat Hill
+          b) Wind Hill
+          c) Lost Hat Hill
+
+    > name a Wind Hill
+    You write it on the map: A Wind Hill.
+
+    5.  A landing in the West End, 12 feet above the tide and 190 paces across.
+        The ground is stony.
+        A seal is asleep on the only good spot. It is poked with an oar, and keeps
+        the oar.
+          a) Seal Landing
+          b) Oar Landing
+          c) Sleepy Seal Landing
+
+    > name Boar Landing
+    You write it on the map: Boar Landing.
+
+    6.  A point in the Midlands, 11 feet above the tide and 220 paces across. The
+        ground is red clay.
+        Somebody has a fiddle, and the purser's widow dances until the tide takes
+        the floor.
+          a) Fiddle Point
+          b) Dance Point
+          c) Merry Widow Point
+
+    > map
+    """)
+}
+
+test "a suggestion that's copied with its letter is recorded without it" {
+  check_transcript(1, """
+    > name b Tear Landing
+
+    > name (c) Bold Gull Point
+
+    > name a) Nowhere
+
+    > gazetteer 1
+    1.  Tear Landing, a landing in the West End
+        Year 1     Tear Landing. From the dredgers' log: "The stores are opened.
+                   Every crate holds onions, and the cook weeps."
+    """)
+}

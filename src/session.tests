@@ -1,3 +1,4 @@
+import random
 import ./games { Namings, Number, on_one_line }
 
 test "walking goes round the island, or straight to a place" {
@@ -119,8 +120,40 @@ test "a suggestion that's copied almost exactly doesn't keep its letter" {
   expect game.answer(line).starts_with("You write it on the map: Tear Landing.\n")
 }
 
+const gaps: List<Text> = [" ", "\t ", ") ", ")", ". ", "-", " - ", ": ", " “", "' ", " '"]
+
+// The same letters, in any capitals, and with spaces and punctuation anywhere among them.
+fn typed_loosely(words: Str, edit rng: random.Rng) -> Text {
+  var typed = ""
+  for letter in words.lower_ascii().replace(" ", "").chars {
+    typed.add(if rng.chance(0.3) { "{letter}".upper_ascii() } else { "{letter}" })
+    if rng.chance(0.15) { typed.add(gaps[rng.below(gaps.size)]) }
+  }
+
+  typed
+}
+
+test "a letter and then a suggestion pick it just when it's that one's letter, as a word" (
+  seed: Int,
+) {
+  var game = Session.new(seed), rng = random.new(seed)
+  for at in 0..15 {
+    ideas = game.history.places[at].ideas()
+    idea = rng.below(ideas.size)
+    letter = rng.below(ideas.size)
+    is_apart = rng.chance(0.8)
+    typed = ["", "(", "“"][rng.below(3)]
+      + ["abc", "ABC"][rng.below(2)][letter..letter + 1]
+      + (if is_apart { gaps[rng.below(gaps.size)] } else { "" })
+      + typed_loosely(ideas[idea].written(), edit rng)
+    _ = game.answer("name {typed}")
+    expect game.history.places[at].lineage?.origin.name
+      == if is_apart and letter == idea { ideas[idea] } else { names.parse(typed) }
+  }
+}
+
 test "a name that only begins with a suggestion's letter is the player's own" {
-  own = each("A Letter Landing", "B Flat", "Ab", "D")
+  own = each("A Bottle Landing", "A Letter", "A Letter Landing Too", "B Flat", "Ab", "D")
   expect title_after("name {own}") == own
 }
 

@@ -38,7 +38,9 @@
   Anything else is refused, including digits and signs such as &.
 - A pair of apostrophes round a whole name are taken for quotation marks, and dropped.
 - `name a`, `name b` and `name c` always pick a suggestion, even with punctuation, as in `name b)`,
-  so no place can be called just "A". A suggestion's whole line, with its letter, picks it too.
+  so no place can be called just "A". A suggestion's letter, as a word by itself, followed by that
+  same suggestion, picks it too, whatever the capitals, spaces and punctuation. Anything else is the
+  player's own name, such as "Boar Landing" or "B'oar Landing" where b is Oar Landing.
 - Namesakes are told apart as soon as they arise. A third place may later take the bare name.
 - `survey` tells namesakes apart too, including the player's own names, but lists only the results.
   The gazetteer has the reasons.

@@ -1,7 +1,6 @@
 // Describes the island as it stands.
 import ./island { Region }
 import ./lineage { Lineage }
-import ./names { Name }
 import ./places { Place }
 import ./prose { capitalize, wrap }
 import ./world { World }
@@ -24,12 +23,9 @@ pub fn scene(place: Place) -> Text {
   if place.lineage is not none { return numbered(place, "{place.title()}, {setting}") }
 
   var lines: List<Text> = [numbered(place, capitalize(setting)), indented(place.happening.story)]
-  for at, idea in place.ideas() { lines.push("      {offer(at, idea)}") }
+  for at, idea in place.ideas() { lines.push("      {idea_letters[at]}) {idea.written()}") }
   lines.join("\n")
 }
-
-// A suggestion as it's listed, with the letter that picks it.
-pub fn offer(at: Int, idea: Name) -> Text { "{idea_letters[at]}) {idea.written()}" }
 
 // Lists every name, district by district.
 pub fn roll(history: World) -> Text {

@@ -172,12 +172,14 @@ fn Session.name_here(edit self, typed: Str) -> Text {
   paragraphs.join("\n\n")
 }
 
-// A suggestion is picked by its letter, or by its whole line. Anything else is the player's own.
+// A suggestion is picked by its letter, as a word by itself, which that suggestion may follow.
+// Anything else is the player's own.
 fn name_meant(place: Place, typed: Str) -> Name {
   own = names.parse(typed)
   for at, idea in place.ideas() {
-    is_copied = typed.equals_no_case_ascii(reports.offer(at, idea))
-    if is_copied or own.letters() == reports.idea_letters[at] { return idea }
+    letter = reports.idea_letters[at]
+    if names.letters_of(own.parts[0].spelling) != letter { continue }
+    if own.parts.size == 1 or own.letters() == letter + idea.letters() { return idea }
   }
 
   own

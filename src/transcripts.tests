@@ -1375,3 +1375,85 @@ test "a suggestion that's copied with its letter is recorded without it" {
                    Every crate holds onions, and the cook weeps."
     """)
 }
+
+test "a wave that's given the word that it would have coined comes as it would have" {
+  check_transcript(5, """
+    > survey
+
+    > word hill jaz
+
+    > settle
+    YEAR 177. The Bayi come as traders, and settle the whole island. They pick up
+    the local speech as quickly as the local debts.
+
+    The West End
+    1.  Gull Point > Kulbain (borrowed) > Kulbain-Yiba ('point' added again)
+    2.  Wind Hill > Winhil (borrowed)
+    3.  Bridge Creek > Baridkari (borrowed)
+    4.  Letter Landing > Jibu-Shin (translated: 'letter landing')
+    5.  Priest Creek > Barizkari (borrowed)
+
+    The Midlands
+    6.  Lower Cook Hill > Kukahil (borrowed) > Kukahil-Jaz ('hill' added again)
+    7.  Upper Cook Hill > Kukahil (borrowed)
+    8.  Dog Point > Dakabain (borrowed)
+    9.  Rum Landing > Khul-Shin (translated: 'rum landing')
+    10. Eel Creek > Ilkarika (borrowed) > Ilkarika-Had ('creek' added again)
+
+    The East End
+    11. Whale Point > Walbain (borrowed) > Al-Bain (mistaken for their own 'egg')
+    12. Bell Landing > Khibu-Shin (translated: 'bell landing')
+    13. Pig Landing > Buyan-Shin (translated: 'pig landing')
+    14. Hungry Goat Hill > Hunrikadhil (borrowed) > Hun-Dika-Hil (mistaken for
+        their own 'cart sword')
+    15. Blue Creek > Balukari (borrowed) > Balukari-Had ('creek' added again)
+
+    Type settle for another wave, or guide to visit centuries later.
+
+    > glossary
+    The Bayi came as traders in year 177.
+        bell: khibu, in no. 12
+        cart: hun, in no. 14
+        creek: had, in no. 10 and no. 15
+        egg: al, in no. 11
+        hill: jaz (yours), in no. 6
+        landing: shin, in no. 4, no. 9, no. 12 and no. 13
+        letter: jibu, in no. 4
+        pig: buyan, in no. 13
+        point: yiba, in no. 1
+        rum: khul, in no. 9
+        sword: dika, in no. 14
+    Other words: a=likhi an=damub anchor=ti and=zashim angry=wushu apple=jari
+    at=im axe=ud baby=khubni barrel=dad basket=nazju battle=ziki bear=wasa
+    beard=ira bed=kaha bee=hudju bishop=fad bitter=run black=jili blind=bilin
+    blue=hasal boat=tuda bold=wish bone=niya book=tash boot=siriz bottle=usiz
+    brave=habu bread=sirma bride=fi bridge=wi broken=khaju broom=ina brother=jizi
+    bucket=miwu burnt=yishan butter=zuja by=du cake=dab candle=zila cat=ya
+    chair=jizun cheese=rina clock=wuya coat=shi cold=katu cook=julu cow=shuban
+    crab=ushu crooked=wa crow=khuz crown=yiwiz cup=aju dance=uwa dead=ib
+    devil=fikha doctor=zud dog=jabu door=zayir dragon=yada dream=nud drum=mikhu
+    drunken=bilkhi duck=kilri early=safu east=khi eel=mishzu empty=jufu
+    faithful=wib fat=lar feather=nash fiddle=yun fire=muma fish=muwa flag=rar
+    fog=kufad fool=luhal fox=kinu frog=babar ghost=mabu giant=rafa goat=yar
+    gold=rush goose=dabuz grandmother=shuka great=khubu green=zin grey=bal
+    gull=musi hammer=jib hare=babfid harp=shahud hat=luru hen=yabar heron=jitin
+    holy=shanu honey=bushi hope=nazim horse=jalal hungry=fijal hunter=mishi in=fim
+    ink=wiyu judge=jidkha kettle=yabu key=dul king=tabal kiss=yuz knife=dutin
+    ladder=silash lamp=mazmash late=khil little=khid lonely=sikhi lost=ta
+    loud=khaz lower=zuki lucky=duja mad=shikhud map=shihu marsh=tur mermaid=hukib
+    merry=buz midnight=kamdin milk=fina miller=unul mirror=rul moon=zuwir
+    mouse=khash mud=bana mule=khu needle=umi net=shukan north=ar oar=bur of=mud
+    old=tanab on=sihush onion=kun otter=az owl=wilu ox=amar patient=aza pearl=dud
+    pie=babu pillow=hitash pirate=tuwu plough=usha poet=lanhu priest=lu proud=zid
+    quarrel=ana queen=tawu quick=wabil rain=jiyi rat=shadaz red=laja ring=kuku
+    rope=ukha sad=lifi sailor=jinu saint=niri salt=ninu sandy=yuma seal=fur
+    secret=ridu shadow=jisur sheep=rukhil shepherd=kub shirt=hakad silent=ni
+    silver=ida sister=su sleepy=hush smoke=buju snake=milhid soldier=tid song=lina
+    soup=huji south=dadu spider=khan spoon=nuna star=ruzu stony=luzsha
+    stubborn=fusha sun=huyi swan=hani sweet=sam tailor=yaruz tea=ru tear=difi
+    the=war thief=simi thunder=shush to=hud toad=wufi toe=bikha tooth=ibi
+    tree=jadhad turnip=zaji uncle=khiru upper=nib west=diz wet=sishkam whale=isi
+    wheel=kumka white=diri wicked=zazi widow=himi wind=shu wine=ja wise=khurun
+    witch=zar wolf=khiba wool=tayiz
+    """)
+}

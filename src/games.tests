@@ -65,7 +65,7 @@ const likely_meanings = """
   """
 
 // What a player might say of the next wave. Each part of it is sometimes left out.
-fn any_description(history: World, edit rng: random.Rng) -> Description {
+pub fn any_description(history: World, edit rng: random.Rng) -> Description {
   var described = Description {}
   name: Text = ["Sindar", "Q'ara", "Qara"][rng.below(3)]
   if not history.is_taken(name) { described.name = name }

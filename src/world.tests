@@ -199,6 +199,31 @@ test "an order takes the place of the drawn one, and the rest is drawn as before
   expect ordered.places.all(place => place.name()?.style == order.style())
 }
 
+test "giving a wave words that it would have coined changes only whose they are" (
+  seed: Int,
+  is_described: Bool,
+) {
+  var plain = World(seed), rng = random.new(seed)
+  plain.name_place(0, names.parse("Zeppelin Hill"))
+  plain.survey()
+  var kept = copy plain
+  var described = if is_described { games.any_description(plain, edit rng) } else { Description {} }
+  plain.settle(none, described)
+
+  var expected = copy plain.settlers[0]
+  share = [0.01, 0.1, 1.0][rng.below(3)]
+  for meaning, word in plain.settlers[0].language.words {
+    if word is :given(_) or not rng.chance(share) { continue }
+    coined = expected.language.word(meaning).spelling
+    spelling = if rng.chance(0.2) { "'{coined}" } else { coined }
+    described.words.give(meaning, spelling)
+    expected.language.words[meaning] = :given(spelling)
+  }
+
+  kept.settle(none, described)
+  expect kept.settlers[0] == expected
+}
+
 test "a wave does with the player's sounds just what it would with its own" (seed: Int) {
   var own = World(seed), rng = random.new(seed)
   own.survey()

@@ -31,6 +31,8 @@
     add a word to it.
 11. Picking a place changes nothing on the island until the next wave comes, and binds no wave after
     that.
+12. Giving a wave the word that it would have coined for that meaning leaves its year, its calling
+    and its other words alone.
 
 ## Other rules
 - A place is named once, in the words typed, with capitals but no "Hill" added. A name is in the
@@ -70,8 +72,9 @@
   `people` refuses such a name, and a drawn one is drawn again, so chance may then fall differently.
 - A wave's name, its words and its order are always drawn, and the player's then take their places.
   What was displaced still counts as drawn, so no later draw comes out differently for it.
-- A coined word that equals one of the player's is coined afresh, even if the player's is for a
-  meaning that isn't on the island. Otherwise such a meaning changes nothing but the glossary.
+- A coined word that equals one of the player's is coined afresh only if the player's is for a
+  different meaning, even one that isn't on the island. Otherwise such a meaning changes nothing but
+  the glossary.
 - In `word`, the first space ends the meaning, and each side is then read as a place's name is.
 - The player's word sounds as it would without its apostrophes, and with k or ks written for its
   c, q and x. So "t'h" is the one sound th, and "qh" is kh.

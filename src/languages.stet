@@ -61,7 +61,7 @@ pub fn english() -> Language {
 }
 
 // A word is coined for every one of the `meanings`, even if a `given` one takes its place, so
-// that the others come out as they would have.
+// that the others come out as they would have, unless one of them was given for another meaning.
 pub fn invent(
   take name: Text,
   accent: Accent,
@@ -91,6 +91,10 @@ pub fn invent(
     invariant are_distinct(words) and are_made_of(words, given, accent)
     invariant every _, word in words { spellings.has(word.letters()) }
 
+    // The player's word for this meaning is no clash, so it's free while this one is coined.
+    own = given.spellings.get(meaning).map(spelling => names.letters_of(spelling))
+    if own is some(letters) { spellings.swap_remove(letters) }
+
     is_everyday = vocabulary.role(meaning) is some(:feature | :position | :little)
     word = coin_unused(
       accent,
@@ -99,9 +103,12 @@ pub fn invent(
       edit rng,
     )
     prove not spellings.has(Word.coined(word).letters())
-    prove every _, other in words { other.letters() != Word.coined(word).letters() }
+    prove if own is none {
+      every _, other in words { other.letters() != Word.coined(word).letters() }
+    }
+
     spellings.add(sounds.spell(word))
-    if not given.spellings.has(meaning) { words[meaning] = :coined(word) }
+    if own is some(letters) { spellings.add(letters) } else { words[meaning] = :coined(word) }
   }
 
   style = Style { is_head_first: rng.chance(0.4), is_hyphenated: rng.chance(0.3) }
@@ -147,7 +154,7 @@ test "no two meanings share a word, even when there are thousands" {
   expect not meanings.any(meaning => is_offensive(language.word(meaning).spelling))
 }
 
-test "a coined word that equals one of the player's is coined afresh" (seed: Int) {
+test "a coined word that the player gave for another meaning is coined afresh" (seed: Int) {
   accent = each(accents.all)
   meanings = vocabulary.roles.keys()
   var rng = random.new(seed), given = Lexicon()

@@ -1457,3 +1457,87 @@ test "a wave that's given the word that it would have coined comes as it would h
     witch=zar wolf=khiba wool=tayiz
     """)
 }
+
+test "a capital goes on the first letter, even after an apostrophe" {
+  check_transcript(2, """
+    > name 'arry's hill
+    You write it on the map: 'Arry's Hill.
+
+    2.  A landing in the West End, 10 feet above the tide and 220 paces across.
+        The ground is sandy.
+        The engineer's baby, due next month on the mainland, arrives here at
+        midnight.
+          a) Baby Landing
+          b) Midnight Landing
+          c) Early Baby Landing
+
+    > name O'Brien
+
+    > name Goat Hill
+
+    > people 'ewa
+    The next wave will be the 'Ewa.
+
+    > word hill 'amon
+
+    > translate 1
+    Nobody can translate no. 1, 'Arry's Hill, because 'Arry's is taken for
+    somebody's name.
+
+    > translate 2
+    Nobody can translate no. 2, O'Brien, because O'Brien is taken for somebody's
+    name.
+
+    > translate 3
+    The next wave will translate no. 3, Goat Hill.
+
+    > survey
+
+    > settle raiders
+    YEAR 176. The 'Ewa come as raiders, and settle the whole island. They ask each
+    name once, of someone who is running away.
+
+    The West End
+    1.  'Arry's Hill > Arishil (borrowed)
+    2.  O'Brien > Oberin (borrowed) > Obe Rim (mistaken for their own 'fiddle
+        bottle')
+    3.  Goat Hill > 'Amon Thofa (translated: 'goat hill')
+    4.  Egg Marsh > Egmar (borrowed)
+    5.  Song Creek > Sonkerik (borrowed) > Nal Sonkerik ('creek' added again)
+
+    The Midlands
+    6.  Seal Landing > Silandin (borrowed) > Ig Silandin ('landing' added again)
+    7.  Burnt Ladder Hill > Burladerhil (borrowed)
+    8.  Goose Marsh > Gusmar (borrowed) > Nos Gusmar ('marsh' added again)
+    9.  Sleepy Seal Landing > Selsilandin (borrowed)
+    10. Bitter Tea Creek > Bitikerik (borrowed) > Nal Bitikerik ('creek' added
+        again)
+
+    The East End
+    11. Mud Creek > Mudkerik (borrowed) > Made Reg (mistaken for their own 'barrel
+        bread')
+    12. Rat Landing > Radlandin (borrowed)
+    13. Ghost Marsh > Gosmar (borrowed) > Ko Sar (mistaken for their own 'wet
+        mouse')
+    14. Hope Hill > Hobehil (borrowed)
+    15. Boot Creek > Budkerik (borrowed) > Nal Budkerik ('creek' added again)
+
+    Type settle for another wave, or guide to visit centuries later.
+
+    > translate 4
+    Nobody can translate no. 4, Egmar, because it has a borrowed sound that the
+    locals can't explain.
+
+    > guide 3
+    YEAR 476. Your guide, who is 'Ewa and has lived here always, raises an
+    umbrella.
+
+    3.  'Amon Thofa, a creek in the West End
+        "'Amon Thofa is 'Ewa for 'goat hill'. In the seven-year drought, a hermit
+        struck the ground with the Goat Hill, purely out of temper. Up came the
+        water, and nobody has found out how to stop it. There used to be a
+        plaque."
+
+    For the truth, type gazetteer.
+    """)
+}

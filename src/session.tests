@@ -268,6 +268,42 @@ test "an apostrophe in a word that the player gave doesn't make it somebody's na
   expect game.answer("settle raiders").contains("Ka'el > Gafr (translated: 'goat')")
 }
 
+// Puts apostrophes before and among a word's letters.
+fn with_apostrophes(word: Str, edit rng: random.Rng) -> Text {
+  var typed = ""
+  for letter in word.chars { typed.add("{"'".repeat(rng.below(3))}{letter}") }
+  typed
+}
+
+test "apostrophes never move a capital, in anything that's printed" (seed: Int) {
+  var plain = Session.new(seed), marked = Session.new(seed), rng = random.new(seed)
+  exchanges = [
+    ("name goat hill", ""),
+    ("people", "ewa"),
+    ("word goat", "gafr"),
+    ("word hill", "amon"),
+    ("word the", "yr"),
+    ("name the hill of the goat", ""),
+    ("translate 1", ""),
+    ("translate 2", ""),
+    ("survey", ""),
+    ("settle", ""),
+    ("guide", ""),
+    ("gazetteer", ""),
+    ("glossary", ""),
+  ]
+  for (command, word) in exchanges {
+    reply = marked.answer("{command} {with_apostrophes(word, edit rng)}")
+    expect on_one_line(reply).replace("'", "")
+      == on_one_line(plain.answer("{command} {word}")).replace("'", "")
+  }
+
+  // In a place's own name they make it somebody's, so that game goes differently.
+  var game = Session.new(seed)
+  _ = game.answer("name {with_apostrophes("old", edit rng)} '{with_apostrophes("arry", edit rng)}")
+  expect game.history.places[0].title().replace("'", "") == "Old Arry"
+}
+
 // Returns whether the player was told that the name will be translated.
 fn Session.try_pick(edit self, number: Int) -> Bool {
   before = @history

@@ -38,6 +38,7 @@
 - A place is named once, in the words typed, with capitals but no "Hill" added. A name is in the
   letters a to z. Accents are dropped, punctuation counts as a space, and apostrophes are kept.
   Anything else is refused, including digits and signs such as &.
+- Wherever a word takes a capital, it goes on the first letter, as in "'Arry's Hill" and "the 'Ewa".
 - A pair of apostrophes round a whole name are taken for quotation marks, and dropped.
 - `name a`, `name b` and `name c` always pick a suggestion, even with punctuation, as in `name b)`,
   so no place can be called just "A". A suggestion's letter, as a word by itself, followed by that

@@ -24,8 +24,8 @@ table Sample | text: Str {
   plain      | "Goat Hill"
   possessive | "Mabel's Creek"
   plural     | "Creek of the Sailors'"
-  clipped    | "'twixt the Hills"
-  both_ends  | "Rock 'n' Roll"
+  clipped    | "'Twixt the Hills"
+  both_ends  | "Rock 'N' Roll"
 }
 
 test "a name keeps its own apostrophes" {

@@ -9,8 +9,10 @@ pub fn wrap(text: Str, label: Str = "") -> Text {
   label + rows.join("\n" + " ".repeat(label.size))
 }
 
+// The capital goes on the first letter, even if an apostrophe comes before it.
 pub fn capitalize(text: Str) -> Text {
-  text.first_chars(1).upper_ascii() + text.trim_prefix(text.first_chars(1))
+  at = text.bytes.find_where(byte => byte.is_letter()) else return text
+  text[..at + 1].upper_ascii() + text[at + 1..]
 }
 
 // Joins items as in "a, b and c".
@@ -22,3 +24,4 @@ pub fn listed(items: [Text]) -> Text {
 expect listed(["a"]) == "a" and listed(["a", "b", "c"]) == "a, b and c"
 expect wrap("word ".repeat(16), "1. ") == "1. {"word ".repeat(14)}word\n   word"
 expect capitalize("the goat") == "The goat" and capitalize("") == ""
+expect capitalize("'arry's") == "'Arry's" and capitalize("o'er") == "O'er"

@@ -72,10 +72,14 @@
 - No wave is called English, or by an earlier wave's name, whatever the capitals and apostrophes.
   `people` refuses such a name, and a drawn one is drawn again, so chance may then fall differently.
 - A wave's name, its words and its order are always drawn, and the player's then take their places.
-  What was displaced still counts as drawn, so no later draw comes out differently for it.
+  What was displaced still counts as drawn. So `people` changes only what that wave is called, and
+  no later draw comes out differently for it, unless a later wave would have drawn that name.
+- `word`, `sounds`, `order`, `translate` and a calling typed after `settle` may each change what
+  chance does from then on, including who comes later. That's so even for the calling that would
+  have come anyway.
 - A coined word that equals one of the player's is coined afresh only if the player's is for a
-  different meaning, even one that isn't on the island. Otherwise such a meaning changes nothing but
-  the glossary.
+  different meaning. That's so even for a meaning that the wave would have had no word for, which
+  otherwise changes nothing but the glossary.
 - In `word`, the first space ends the meaning, and each side is then read as a place's name is.
 - The player's word sounds as it would without its apostrophes, and with k or ks written for its
   c, q and x. So "t'h" is the one sound th, and "qh" is kh.
@@ -89,9 +93,9 @@
 - Giving a wave a word doesn't teach it the locals' word for that meaning.
 - Picks add up, picking a place twice is the same as once, and the next `settle` that succeeds uses
   them all up.
-- Chance is drawn as usual for a picked place, and then overruled, so later draws may fall
-  differently. The wave learns the name's words on top of what chance taught it, and can use them on
-  other names in that language. It doesn't cut the name short, but may still cut its neighbours.
+- Chance is drawn as usual for a picked place, and then overruled. The wave learns the name's words
+  on top of what chance taught it, and can use them on other names in that language. It doesn't cut
+  the name short, but may still cut its neighbours.
 - `translate` refuses a place that has no name yet, or whose name has a borrowed part or a word with
   an apostrophe. If a name means several places and one of them is refused, none is picked.
 - `glossary` gives a word as its language spells it, however it has worn down in a name, and lists a

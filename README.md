@@ -123,6 +123,16 @@ that the place has when they come, and add a word if that leaves it with a names
 a name that has a borrowed part, which the locals can no longer explain, or a word with an
 apostrophe, such as "Mabel's", which is taken for somebody's name.
 
+### Playing an island again
+`people` changes only what a wave is called, unless a later wave would have drawn that name. But
+`word`, `sounds`, `order`, `translate` and a calling typed after `settle` may each change what
+chance does from then on, including who comes later. That's so even for the calling that would have
+come anyway. On island 5, `survey`, `settle`, `settle` ends with the Honka in year 356, and with
+`order hill goat` before the first `settle`, it ends with the Dochin in 313.
+
+You can keep a word that you like, though. Giving a wave the word that it would have coined for that
+meaning leaves its year, its calling and its other words alone.
+
 ### Rude words
 Settlers keep a few English slurs and obscenities out of the words that they coin and borrow. Only
 a short list is screened, so a rude word may still slip through. What you type stays as typed, and
@@ -195,9 +205,9 @@ waves, and again with waves that are described and may have names picked for the
   a borrowed part once meant.
 - Every wave's glossary is compared with a search of the present names.
 
-Other tests cover how names are read, borrowed, screened and mistaken, that describing a wave leaves
-the rest to chance as before, that a pick overrules chance without skipping a draw, the examples
-above, and a very long name, history and vocabulary in the built program.
+Other tests cover how names are read, borrowed, screened and mistaken, that `people` changes only a
+wave's name, that a pick overrules chance without skipping a draw, the examples above, and a very
+long name, history and vocabulary in the built program.
 
 Some things are checked at run time, and the program stops if one is false:
 - A place is named only once, and nobody settles until all are named.

@@ -193,6 +193,12 @@ test "settlers mistake the name as it's now said" with scenarios {
     """
 }
 
+test "the later waves in README.md come as it says" with scenarios {
+  (order, arrival) =
+    each(("", "YEAR 356. The Honka "), ("order hill goat\n", "YEAR 313. The Dochin "))
+  expect last_reply(5, "survey\n{order}settle\nSETTLE\n").starts_with(arrival)
+}
+
 test "the people in README.md settle as it says" with scenarios {
   described = """
     name Goat Hill

@@ -1541,3 +1541,59 @@ test "a capital goes on the first letter, even after an apostrophe" {
     For the truth, type gazetteer.
     """)
 }
+
+test "an order for one wave may change who comes later" {
+  check_transcript(5, """
+    > survey
+
+    > order hill goat
+
+    > settle
+    YEAR 177. The Bayi come as traders, and settle the whole island. They pick up
+    the local speech as quickly as the local debts.
+
+    The West End
+    1.  Gull Point > Kulbain (borrowed) > Yiba Kulbain ('point' added again)
+    2.  Wind Hill > Winhil (borrowed)
+    3.  Bridge Creek > Baridkari (borrowed)
+    4.  Letter Landing > Shin Jibu (translated: 'letter landing')
+    5.  Priest Creek > Barizkari (borrowed)
+
+    The Midlands
+    6.  Lower Cook Hill > Kukahil (borrowed) > Jaz Kukahil ('hill' added again)
+    7.  Upper Cook Hill > Kukahil (borrowed)
+    8.  Dog Point > Dakabain (borrowed)
+    9.  Rum Landing > Shin Khul (translated: 'rum landing')
+    10. Eel Creek > Ilkarika (borrowed) > Had Ilkarika ('creek' added again)
+
+    The East End
+    11. Whale Point > Walbain (borrowed) > Yiba Walbain ('point' added again)
+    12. Bell Landing > Shin Khibu (translated: 'bell landing')
+    13. Pig Landing > Shin Buyan (translated: 'pig landing')
+    14. Hungry Goat Hill > Hunrikadhil (borrowed) > Jaz Hunrikadhil ('hill' added
+        again)
+    15. Blue Creek > Balukari (borrowed)
+
+    Type settle for another wave, or guide to visit centuries later.
+
+    > settle
+    YEAR 313. The Dochin come as traders, and settle the West End and the East
+    End. They pick up the local speech as quickly as the local debts.
+
+    The West End
+    1.  Yiba Kulbain > Yikubain (borrowed) > Sun-Yikubain ('point' added again)
+    2.  Winhil > Winhiru (borrowed)
+    3.  Baridkari > Barikari (borrowed) > Gun-Barikari ('creek' added again)
+    4.  Shin Jibu > Zeyo-Wito (translated: 'letter landing')
+    5.  Barizkari > Barikari (borrowed)
+
+    The East End
+    11. Yiba Walbain > Yiwabain (borrowed) > Sun-Yiwabain ('point' added again)
+    12. Shin Khibu > Shinhibu (borrowed)
+    13. Shin Buyan > Zeyo-Nuda (translated: 'pig landing')
+    14. Jaz Hunrikadhil > Dahunkahi (borrowed) > Wu-Dahunkahi ('hill' added again)
+    15. Balukari > Barukari (borrowed) > Gun-Barukari ('creek' added again)
+
+    Type settle for another wave, or guide to visit centuries later.
+    """)
+}

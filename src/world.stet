@@ -137,7 +137,7 @@ pub fn World.settle(edit self, calling: Calling?, described: Description = Descr
   @settlers.push(people)
 }
 
-// A name, words and an order are drawn even if they were given, so the rest comes out the same.
+// A name, words and an order are drawn even if they were given, so that no draw is skipped.
 fn World.next_people(edit self, calling: Calling?, described: Description) -> People {
   proved require can_keep_picks(@places, described)
   claim identical(self, World { ..old self, spent_names: @spent_names, rng: @rng })

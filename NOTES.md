@@ -1,10 +1,7 @@
 # Notes
 
 ## Open questions
-- Should `translate` refuse a name that has a borrowed part, such as "Mo Chishir", or a word with an
-  apostrophe, such as "Mabel's Hill"? The ticket doesn't list those refusals. But the locals can't
-  explain the first, and no language has a word for the second, so to translate either would break
-  rule 2, and to promise it would break rule 10. For now, both are refused.
+None.
 
 ## Rules that must always hold
 1. Every name leads back, through recorded steps, to one original naming. Nothing that was recorded
@@ -96,8 +93,10 @@
 - Chance is drawn as usual for a picked place, and then overruled. The wave learns the name's words
   on top of what chance taught it, and can use them on other names in that language. It doesn't cut
   the name short, but may still cut its neighbours.
-- `translate` refuses a place that has no name yet, or whose name has a borrowed part or a word with
-  an apostrophe. If a name means several places and one of them is refused, none is picked.
+- `translate` refuses a place that has no name yet, or whose name has a borrowed part or an English
+  word with an apostrophe anywhere in it. A wave's word that the player gave, such as "'amon", has a
+  meaning, so it can be picked. If a name means several places and one of them is refused, none is
+  picked.
 - `glossary` gives a word as its language spells it, however it has worn down in a name, and lists a
   place once. It leaves out "Other words" if there are none.
 - The guide comes 300 years after the latest wave. More waves can still follow.

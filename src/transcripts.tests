@@ -1597,3 +1597,85 @@ test "an order for one wave may change who comes later" {
     Type settle for another wave, or guide to visit centuries later.
     """)
 }
+
+test "none of a shared name is picked if one of its places is refused" {
+  check_transcript(3, """
+    > name Lima
+
+    > name a
+
+    > name a
+
+    > name a
+
+    > name a
+
+    > name Lima
+
+    > survey
+
+    > word lima lima
+
+    > sounds l m n r t i a
+
+    > translate 1
+    The next wave will translate no. 1, Lima.
+
+    > settle raiders
+    YEAR 90. The Lata come as raiders, and settle the whole island. They ask each
+    name once, of someone who is running away.
+
+    The West End
+    1.  Lima > Lima (translated: 'lima')
+    2.  Priest Creek > Tiritiri (borrowed) > Natati-Tiritiri ('creek' added again)
+    3.  Pig Landing > Titilani (borrowed)
+    4.  Quarrel Hill > Timatili (borrowed) > Tima-Tili (mistaken for their own
+        'doctor poet')
+    5.  Thunder Hill > Tinitili (borrowed)
+
+    The Midlands
+    6.  Lima > Lima (borrowed)
+    7.  Thief Hill > Timitili (borrowed) > Ariti-Timitili ('hill' added again)
+    8.  Spoon Hill > Tititili (borrowed)
+    9.  Lost Boot Creek > Lamitiri (borrowed) > Natati-Lamitiri ('creek' added
+        again)
+    10. Sad Cook Landing > Tatilani (borrowed) > Tati-Lani (mistaken for their own
+        'midnight grandmother')
+
+    The East End
+    11. Mule Marsh > Milimari (borrowed) > Mamimi-Milimari ('marsh' added again)
+    12. Moon Hill > Minitili (borrowed) > Ariti-Minitili ('hill' added again)
+    13. Kettle Creek > Tititiri (borrowed) > Titi-Tiri (mistaken for their own
+        'gold soldier')
+    14. Baby Landing > Mamilani (borrowed) > Mami-Lani (mistaken for their own
+        'midnight map')
+    15. Bitter Tea Creek > Mititiri (borrowed)
+
+    Type settle for another wave, or guide to visit centuries later.
+
+    > translate lima
+    Nobody can translate no. 6, Lima, because it has a borrowed sound that the
+    locals can't explain.
+
+    > settle raiders
+    YEAR 205. The Bibo come as raiders, and settle the West End and the East End.
+    They ask each name once, of someone who is running away.
+
+    The West End
+    1.  Lima > Lima (borrowed) > Yo-Lima ('point' added)
+    2.  Natati-Tiritiri > Natirtiri (borrowed)
+    3.  Titilani > Titilani (borrowed)
+    4.  Tima-Tili > Timatili (borrowed) > Bi-Timatili ('hill' added)
+    5.  Tinitili > Tinitili (borrowed) > Ni-Tilit (mistaken for their own 'crown
+        butter')
+
+    The East End
+    11. Mamimi-Milimari > Mamimari (borrowed) > Yan-Mamimari ('marsh' added again)
+    12. Ariti-Minitili > Armintili (borrowed)
+    13. Titi-Tiri > Tititiri (borrowed) > Lelu-Tititiri ('creek' added)
+    14. Mami-Lani > Mamilani (borrowed) > Sanrim-Mamilani ('landing' added)
+    15. Mititiri > Mititiri (borrowed) > Lelu-Mititiri ('creek' added again)
+
+    Type settle for another wave, or guide to visit centuries later.
+    """)
+}

@@ -15,12 +15,12 @@ always give the same history.
 
 | Command | What it does |
 |-|-|
-| `name WORDS` | Names the place where you stand, and walks on. `name a`, `b` or `c` takes a suggestion. |
+| `name WORDS` | Names the place where you stand, and walks on. `name a`, `b` or `c` takes a suggestion, and so does its letter followed by its words. |
 | `survey` | Lets the crew name the places that are left. |
 | `settle [CALLING]` | Brings the next wave. `traders` understand most, then `farmers`, `pilgrims` and `raiders`. Pilgrims mishear most. |
 | `people NAME` | Names the next wave. |
 | `word MEANING WORD` | Gives their word for a meaning. It sounds as it's spelled, with q and c (outside ch) as k, and x as ks. |
-| `sounds SOUNDS` | Gives their sounds: ch, kh, ng, sh, th, or any letter but c, q and x. A consonant begins syllables or, after a hyphen, ends them. It takes at least two vowels, and five consonants that begin syllables. |
+| `sounds SOUNDS` | Gives their sounds: ch, kh, ng, sh, th, or any letter but c, q and x. A consonant begins syllables or, after a hyphen, ends them. It takes at least two vowels, and five consonants that begin syllables. Where two would meet and spell a kh, ng, sh or th that you didn't give, the first is left out. |
 | `order FORM` | Says how they'd write Goat Hill: `goat hill`, `hill goat`, `goat-hill` or `hill-goat`. |
 | `translate PLACE` | Has the next wave translate that place's name. |
 | `guide [PLACE]` | Tells the local legend of a name, or of them all. |
@@ -185,14 +185,17 @@ The numbers are those of the rules in NOTES.md.
    meanings share a word. A word is refused as a repeat just when you've given it for another
    meaning, and giving one changes no other. That `people`, `word`, `sounds` and `order` build that
    description, and that `settle` uses it, are only tested.
-9. A wave's coined words have only its own sounds. So do its borrowings, but for a and i. That those
-   two come only from the screen is only tested.
+9. A wave's coined words have only its own sounds. So do its borrowings, but for a and i. If you
+   gave the sounds, no two that meet in a coined word or a borrowing spell one that you didn't give,
+   even where one part meets the next. That a and i come only from the screen, that just the right
+   sound is left out, and that the wave's own name keeps to its sounds, are only tested.
 10. `translate` picks just the places that you mean, and a pick lasts until the next wave. That wave
     translates the name that the place has by then, part for part, into its own language, and does
     nothing more to it than add distinguishing words. The translation is recorded with the wave's
     word order. A named place is refused only if a name that you meant has a borrowed part or
     somebody's name in it. Which words count as somebody's name is only tested.
 11. `translate` changes nothing of the history or its random numbers, and no pick outlasts a wave.
+12. That you can keep a coined word without changing the rest of the wave is only tested.
 
 ## What's only tested
 Tests watch generated and fixed games, move by move (src/games.tests). Each is played with invented

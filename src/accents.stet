@@ -19,6 +19,20 @@ pub spec fn Accent.has_all(self, word: [Sound]) -> Bool {
   every sound in word { @has(sound) }
 }
 
+// If the player gave these sounds, then no two that meet spell one that wasn't given. `next` is the
+// sound that the word runs into, if any.
+pub spec fn Accent.has_no_strays(self, word: [Sound], next: Sound?) -> Bool {
+  every at, sound in word {
+    if (word.get(at + 1) else next) is some(following) { @may_join(sound, following) }
+  }
+}
+
+spec fn Accent.may_join(self, first: Sound, second: Sound) -> Bool {
+  not @is_given or every seeming: Sound {
+    if seeming.name == first.name + second.name { @has(seeming) }
+  }
+}
+
 // These are chosen by hand, since languages with sounds drawn at random all look alike.
 pub const all: List<Accent> = [
   Accent("p t k f h m n l w", "", "a e i o u"),
@@ -46,6 +60,8 @@ const min_vowels = 2
 // Reads a list such as "l m n r th -n -r e a i", in which a hyphen marks an ending. Returns none if
 // it has anything else in it, or too few sounds.
 pub fn parse(typed: Str) -> Accent? {
+  claim if result is some(accent) { accent.is_given }
+
   var consonants = List<Sound>(), endings = List<Sound>(), vowels = List<Sound>()
   for item in typed.lower_ascii().words() {
     sound = try Sound.from_name(item.trim_prefix("-"))
@@ -72,7 +88,7 @@ pub fn Accent.written(self) -> Text {
 }
 
 pub fn Accent.coin(self, syllables: Int, edit rng: random.Rng) -> List<Sound> {
-  claim @has_all(result)
+  claim @has_all(result) and @has_no_strays(result, none)
 
   var word = List<Sound>()
   for syllable in 0..syllables {
@@ -89,7 +105,7 @@ pub fn Accent.coin(self, syllables: Int, edit rng: random.Rng) -> List<Sound> {
 // Where two sounds would spell one that the player didn't give, the first is left out. `next` is
 // the sound that the word runs into, if any.
 pub fn Accent.without_strays(self, word: [Sound], next: Sound? = none) -> List<Sound> {
-  claim every sound in result { word.has(sound) }
+  claim @has_no_strays(result, next) and every sound in result { word.has(sound) }
 
   var kept = List<Sound>()
   for sound in reverse word {
@@ -100,6 +116,8 @@ pub fn Accent.without_strays(self, word: [Sound], next: Sound? = none) -> List<S
 }
 
 fn Accent.is_stray(self, first: Sound, second: Sound?) -> Bool {
+  claim if not result and second is some(following) { @may_join(first, following) }
+
   following = second else return false
   seeming = sounds.misread(first, following) else return false
   @is_given and not @consonants.has(seeming) and not @endings.has(seeming)

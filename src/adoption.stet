@@ -3,7 +3,7 @@ import ./accents { Accent }
 import ./names { Name, Part }
 import ./peoples { People }
 import ./screen
-import ./sounds
+import ./sounds { Sound }
 import ./vocabulary
 
 // A borrowed name wears down to this length, which also keeps names from growing without end.
@@ -22,17 +22,28 @@ spec fn comes_from(part: Part, sources: [Part]) -> Bool {
 }
 
 // The parts have only the accent's sounds, and the two vowels that the screen can put in.
-pub spec fn are_said_in(parts: [Part], accent: Accent) -> Bool {
+spec fn are_said_in(parts: [Part], accent: Accent) -> Bool {
   every part in parts {
     every sound in part.sounds { accent.has(sound) or sound is :a | :i }
   }
+}
+
+// No two sounds spell one that the player didn't give, within a part or where it meets the next.
+spec fn have_no_strays(spoken: [Part], accent: Accent) -> Bool {
+  every at, part in spoken {
+    accent.has_no_strays(part.sounds, spoken.get(at + 1)?.sounds.first())
+  }
+}
+
+pub spec fn is_in_accent(name: Name, accent: Accent) -> Bool {
+  are_said_in(name.parts, accent) and have_no_strays(name.spoken(), accent)
 }
 
 // Keeps the sound of a name as well as the people can say it, and loses its meaning.
 pub fn borrow(name: Name, people: People) -> Name {
   claim is_borrowing(result, name)
   claim not screen.is_offensive(result.letters())
-  claim are_said_in(result.parts, people.accent)
+  claim is_in_accent(result, people.accent)
 
   var parts = name.spoken()
   for done, edit part in parts {
@@ -62,14 +73,14 @@ pub fn borrow(name: Name, people: People) -> Name {
 
   // The last sound of a part meets the first of the next.
   for at in reverse 0..parts.size {
-    invariant are_said_in(parts, people.accent)
+    invariant are_said_in(parts, people.accent) and have_no_strays(parts[at..], people.accent)
 
     next = parts.get(at + 1)?.sounds.first()
     parts[at].sounds = people.accent.without_strays(parts[at].sounds, next)
   }
 
   for edit part in parts {
-    invariant are_said_in(parts, people.accent)
+    invariant are_said_in(parts, people.accent) and have_no_strays(parts, people.accent)
 
     part.spelling = sounds.spell(part.sounds)
     part.is_fossil = true
@@ -78,7 +89,7 @@ pub fn borrow(name: Name, people: People) -> Name {
   // This comes last, since wearing down, running together and leaving a sound out can all make a
   // screened run. A changed vowel never makes another, so it ends.
   loop {
-    invariant are_said_in(parts, people.accent)
+    invariant are_said_in(parts, people.accent) and have_no_strays(parts, people.accent)
 
     made = names.from_spoken(parts, people.language.style)
     letter = screen.find_vowel(made.letters()) else return made
@@ -92,9 +103,17 @@ fn change_vowel(edit parts: [Part], letter: Int) {
     if are_said_in(old parts, accent) { are_said_in(parts, accent) }
   }
 
+  claim every accent: Accent {
+    if have_no_strays(old parts, accent) { have_no_strays(parts, accent) }
+  }
+
   var at = 0
-  for edit part in parts {
+  for index, edit part in parts {
+    invariant every other, now in parts { is_screening(now.sounds, (old parts)[other].sounds) }
+
     for edit sound in part.sounds {
+      invariant is_screening(part.sounds, (old parts)[index].sounds)
+
       if at == letter {
         sound = if sound == :a { :i } else { :a }
       }
@@ -104,6 +123,11 @@ fn change_vowel(edit parts: [Part], letter: Int) {
 
     part.spelling = sounds.spell(part.sounds)
   }
+}
+
+// The sounds are as they were, but for some that have become a or i.
+spec fn is_screening(now: [Sound], was: [Sound]) -> Bool {
+  now.size == was.size and every at, sound in now { sound == was[at] or sound is :a | :i }
 }
 
 fn syllables(part: Part) -> Int { sounds.syllable_count(part.sounds) }

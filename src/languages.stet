@@ -51,7 +51,8 @@ pub spec fn are_distinct(words: Map<Text, Word>) -> Bool {
 pub spec fn are_made_of(words: Map<Text, Word>, given: Lexicon, accent: Accent) -> Bool {
   (every meaning, spelling in given.spellings { words.get(meaning) == :given(spelling) })
     and every meaning, word in words {
-      given.spellings.has(meaning) or (word is :coined(said) and accent.has_all(said))
+      given.spellings.has(meaning)
+        or (word is :coined(said) and accent.has_all(said) and accent.has_no_strays(said, none))
     }
 }
 
@@ -123,7 +124,7 @@ pub fn coin_unused(
   edit rng: random.Rng,
 ) -> List<Sound> {
   claim not is_offensive(sounds.spell(result)) and not used.has(sounds.spell(result))
-  claim accent.has_all(result)
+  claim accent.has_all(result) and accent.has_no_strays(result, none)
 
   var tries = 0
   loop {

@@ -67,7 +67,7 @@ pub spec fn Lineage.continues(self, earlier: Lineage) -> Bool {
 pub spec fn Lineage.is_work_of(self, people: People, earlier: Lineage) -> Bool {
   @continues(earlier) and every at in earlier.steps.size..@steps.size {
     @steps[at].by == people.language.name and match @steps[at].change {
-      :borrowed => adoption.are_said_in(@steps[at].name.parts, people.accent)
+      :borrowed => adoption.is_in_accent(@steps[at].name, people.accent)
       :translated => people.has_learned(@name_before(at))
       :shortened(_) => people.has_learned(@steps[at].name)
       :distinguished(..) => false

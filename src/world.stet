@@ -47,7 +47,8 @@ pub type World {
   // A wave had learned each part of any name that it translated, and any word that it cut one down
   // to.
   claim every place in @places { was_understood(place, @settlers) }
-  // A wave borrowed with no sounds but its own, and the screen's vowels.
+  // A wave borrowed with no sounds but its own, and the screen's vowels. If the player gave them,
+  // no two that meet spell another.
   claim every place in @places { was_borrowed_in_accent(place, @settlers) }
   // Whatever is understood of a name is in the language of its district's latest settlers.
   claim every place in @places { place.is_in(local_language(@settlers, place.site.region)) }
@@ -254,7 +255,7 @@ spec fn was_borrowed_in_accent(place: Place, settlers: [People]) -> Bool {
   every step in place.steps() {
     if step.change is :borrowed {
       any people in settlers {
-        people.language.name == step.by and adoption.are_said_in(step.name.parts, people.accent)
+        people.language.name == step.by and adoption.is_in_accent(step.name, people.accent)
       }
     }
   }

@@ -224,7 +224,9 @@ test "giving a wave words that it would have coined changes only whose they are"
   expect kept.settlers[0] == expected
 }
 
-test "a wave does with the player's sounds just what it would with its own" (seed: Int) {
+test "the player's sounds take the place of a wave's own, and nothing is drawn for them" (
+  seed: Int,
+) {
   var own = World(seed), rng = random.new(seed)
   own.survey()
   var given = copy own

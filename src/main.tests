@@ -63,15 +63,21 @@ test "the example in README.md goes as it says" with scenarios {
   })
 }
 
-// Plays a game, and returns what the last of its commands prints.
-fn last_reply(seed: Int, input: Str) -> Text {
-  var transcript = ""
+// Plays a game to the end of its input, and returns all that it printed.
+pub fn printed_by(seed: Int, input: Str) -> Text {
+  var printed = ""
   with_tool(() => {
     run = run_command("--seed {seed}", input: input)
     expect run.exit_code == 0
-    transcript = run.stdout
+    printed = run.stdout
   })
 
+  printed
+}
+
+// Plays a game, and returns what the last of its commands prints.
+fn last_reply(seed: Int, input: Str) -> Text {
+  transcript = printed_by(seed, input)
   command = input.lines().last() else panic("there's a command")
   reply = transcript.cut_text("\n> {command}\n").1 else panic("no reply: {transcript}")
   reply.trim_end()

@@ -1,14 +1,23 @@
 // Whole games, with what the commands should print.
-import ./session { Session }
+import server/scenarios
+import ./main { printed_by }
 
-// Each command follows "> ". One that has nothing under it is obeyed, and its reply isn't looked
-// at.
-fn check_transcript(seed: Int, transcript: Str) {
-  var game = Session(seed)
-  for exchange in transcript.trim_prefix("> ").split_text("\n\n> ") {
-    (command, expected) = exchange.cut('\n')
-    reply = game.answer(command)
-    if expected is some(text) { expect reply == text }
+with scenarios
+
+// Types the transcript's commands at the real main. Each command follows "> ". One that has nothing
+// under it is obeyed, and its reply isn't looked at.
+pub fn check_transcript(seed: Int, transcript: Str) {
+  expected = transcript.trim_prefix("> ").split_text("\n\n> ").map(exchange => exchange.cut('\n'))
+  input = expected.map(((command, _)) => "{command}\n").join("")
+  printed = printed_by(seed, input)
+
+  // The welcome comes before the first command.
+  exchanges = printed.trim_suffix("\n\n").split_text("\n\n> ").list()[1..]
+  expect exchanges.size == expected.size
+  for at, (command, expected_reply) in expected {
+    (echo, reply) = exchanges[at].cut('\n')
+    expect echo == command
+    if expected_reply is not none { expect reply == expected_reply }
   }
 }
 

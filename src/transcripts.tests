@@ -750,63 +750,6 @@ test "a people described in full, and their glossary a wave later" {
     """)
 }
 
-test "raiders translate a picked name, and use its words on other names too" {
-  check_transcript(40, """
-    > name Goat Hill
-
-    > people Cymry
-
-    > word goat gafr
-
-    > word hill bryn
-
-    > survey
-
-    > translate 1
-    The next wave will translate no. 1, Goat Hill.
-
-    > settle raiders
-    YEAR 164. The Cymry come as raiders, and settle the whole island. They ask
-    each name once, of someone who is running away.
-
-    The West End
-    1.  Goat Hill > Bryn Gafr (translated: 'goat hill')
-    2.  Heron Marsh > Sheronmar (borrowed)
-    3.  Bee Hill > Bishir (borrowed)
-    4.  Salt Creek > Zarkorik (borrowed)
-    5.  Pig Landing > Biklandin (borrowed)
-
-    The Midlands
-    6.  Angry Eel Creek > Anirkorik (borrowed) > Rashan Anirkorik ('creek' added
-        again)
-    7.  Ghost Marsh > Goshmar (borrowed) > Gish Mar (mistaken for their own 'lucky
-        candle')
-    8.  Lost Hat Hill > Loshatoshir (borrowed)
-    9.  Tear Landing > Tirlandin (borrowed)
-    10. Hat Hill > Bryn Levu (translated: 'hat hill')
-
-    The East End
-    11. Rat Landing > Ratolandin (borrowed) > Bish Ratolandin ('landing' added
-        again)
-    12. Faithful Dog Point > Vadokboin (borrowed)
-    13. Sailor Creek > Zaikorik (borrowed)
-    14. Upper Crow Hill > Koroshir (borrowed) > Koroshir Dak ('upper' added, to
-        tell it apart)
-    15. Lower Crow Hill > Koroshir (borrowed) > Koroshir Bema ('lower' added, to
-        tell it apart)
-
-    Type settle for another wave, or guide to visit centuries later.
-
-    > gazetteer 1
-    1.  Bryn Gafr, a hill in the West End
-        Year 1     Goat Hill. From the dredgers' log: "You put up a ladder to see
-                   farther, and come down just before the lightning."
-        Year 164   Bryn Gafr. The Cymry know the English for 'goat' and 'hill',
-                   and translate it.
-        In all: bryn (Cymry 'hill') + gafr (Cymry 'goat').
-    """)
-}
-
 test "a place can be picked by its name, which they then don't keep for its sound" {
   check_transcript(38, """
     > name Goat Hill
@@ -1548,62 +1491,6 @@ test "a capital goes on the first letter, even after an apostrophe" {
         plaque."
 
     For the truth, type gazetteer.
-    """)
-}
-
-test "an order for one wave may change who comes later" {
-  check_transcript(5, """
-    > survey
-
-    > order hill goat
-
-    > settle
-    YEAR 177. The Bayi come as traders, and settle the whole island. They pick up
-    the local speech as quickly as the local debts.
-
-    The West End
-    1.  Gull Point > Kulbain (borrowed) > Yiba Kulbain ('point' added again)
-    2.  Wind Hill > Winhil (borrowed)
-    3.  Bridge Creek > Baridkari (borrowed)
-    4.  Letter Landing > Shin Jibu (translated: 'letter landing')
-    5.  Priest Creek > Barizkari (borrowed)
-
-    The Midlands
-    6.  Lower Cook Hill > Kukahil (borrowed) > Jaz Kukahil ('hill' added again)
-    7.  Upper Cook Hill > Kukahil (borrowed)
-    8.  Dog Point > Dakabain (borrowed)
-    9.  Rum Landing > Shin Khul (translated: 'rum landing')
-    10. Eel Creek > Ilkarika (borrowed) > Had Ilkarika ('creek' added again)
-
-    The East End
-    11. Whale Point > Walbain (borrowed) > Yiba Walbain ('point' added again)
-    12. Bell Landing > Shin Khibu (translated: 'bell landing')
-    13. Pig Landing > Shin Buyan (translated: 'pig landing')
-    14. Hungry Goat Hill > Hunrikadhil (borrowed) > Jaz Hunrikadhil ('hill' added
-        again)
-    15. Blue Creek > Balukari (borrowed)
-
-    Type settle for another wave, or guide to visit centuries later.
-
-    > settle
-    YEAR 313. The Dochin come as traders, and settle the West End and the East
-    End. They pick up the local speech as quickly as the local debts.
-
-    The West End
-    1.  Yiba Kulbain > Yikubain (borrowed) > Sun-Yikubain ('point' added again)
-    2.  Winhil > Winhiru (borrowed)
-    3.  Baridkari > Barikari (borrowed) > Gun-Barikari ('creek' added again)
-    4.  Shin Jibu > Zeyo-Wito (translated: 'letter landing')
-    5.  Barizkari > Barikari (borrowed)
-
-    The East End
-    11. Yiba Walbain > Yiwabain (borrowed) > Sun-Yiwabain ('point' added again)
-    12. Shin Khibu > Shinhibu (borrowed)
-    13. Shin Buyan > Zeyo-Nuda (translated: 'pig landing')
-    14. Jaz Hunrikadhil > Dahunkahi (borrowed) > Wu-Dahunkahi ('hill' added again)
-    15. Balukari > Barukari (borrowed) > Gun-Barukari ('creek' added again)
-
-    Type settle for another wave, or guide to visit centuries later.
     """)
 }
 

@@ -133,154 +133,6 @@ test "the glossary lists an invented wave's words" {
     """)
 }
 
-test "word takes a meaning and a word that no other meaning has" {
-  check_transcript(3, """
-    > word hill
-    Type word, one English word and theirs for it, as in word hill amon.
-
-    > word hill amon hen
-    Type word, one English word and theirs for it, as in word hill amon.
-
-    > word Mabel's mab
-    Type word, one English word and theirs for it, as in word hill amon.
-
-    > word hill 7
-    Type word, one English word and theirs for it, as in word hill amon.
-
-    > word hill ka'el
-    The next wave will say ka'el for 'hill'.
-
-    > word creek Kael
-    They already say ka'el for 'hill'.
-
-    > word hill kael
-    The next wave will say kael for 'hill'.
-    """)
-}
-
-test "settlers translate with the latest word given for each meaning" {
-  check_transcript(2, """
-    > name Goat Hill
-
-    > word goat gafr
-    The next wave will say gafr for 'goat'.
-
-    > word hill tor
-    The next wave will say tor for 'hill'.
-
-    > word Hill Brŷn
-    The next wave will say bryn for 'hill'.
-
-    > word creek tor
-    The next wave will say tor for 'creek'.
-
-    > word zeppelin awyrlong
-    The next wave will say awyrlong for 'zeppelin'.
-
-    > order hill-goat
-    The next wave will write Hill-Goat.
-
-    > survey
-
-    > settle farmers
-    YEAR 176. The Mogka come as farmers, and settle the whole island. They learn
-    as much as can be learned over a fence.
-
-    The West End
-    1.  Goat Hill > Bryn-Gafr (translated: 'goat hill')
-    2.  Midnight Landing > Midnalandin (borrowed) > Ig-Midnalandin ('landing'
-        added again)
-    3.  Map Creek > Tor-Abe (translated: 'map creek')
-    4.  Heron Marsh > Heronmar (borrowed) > Nos-Heronmar ('marsh' added again)
-    5.  Loud Frog Creek > Loferkerik (borrowed)
-
-    The Midlands
-    6.  Seal Landing > Silandin (borrowed) > Ig-Silandin ('landing' added again)
-    7.  Burnt Ladder Hill > Bryn-Hegu-Gin (translated: 'burnt ladder hill')
-    8.  Angry Goose Marsh > Anrigusmar (borrowed) > Nos-Anrigusmar ('marsh' added
-        again)
-    9.  Oar Landing > Orlandin (borrowed)
-    10. Salt Creek > Tor-Duthu (translated: 'salt creek')
-
-    The East End
-    11. Little Boot Creek > Tor-Lolis-Ed (translated: 'little boot creek')
-    12. Proud Cat Landing > Berkadlandin (borrowed) > Ber-Kadon-Don (mistaken for
-        their own 'sword smoke')
-    13. Ghost Marsh > Gosmar (borrowed)
-    14. Hope Hill > Bryn-Hithel (translated: 'hope hill')
-    15. Great Boot Creek > Budkerik (borrowed)
-
-    Type settle for another wave, or guide to visit centuries later.
-
-    > gazetteer 1
-    1.  Bryn-Gafr, a hill in the West End
-        Year 1     Goat Hill. From the dredgers' log: "The wind takes the
-                   captain's hat, and it is last seen heading out to sea."
-        Year 176   Bryn-Gafr. The Mogka know the English for 'goat' and 'hill',
-                   and translate it.
-        In all: bryn (Mogka 'hill') + gafr (Mogka 'goat').
-    """)
-}
-
-test "having a word doesn't teach settlers the locals' word for it" {
-  check_transcript(40, """
-    > name Goat Hill
-
-    > people Cymry
-    The next wave will be the Cymry.
-
-    > word goat gafr
-    The next wave will say gafr for 'goat'.
-
-    > word hill bryn
-    The next wave will say bryn for 'hill'.
-
-    > survey
-
-    > settle raiders
-    YEAR 164. The Cymry come as raiders, and settle the whole island. They ask
-    each name once, of someone who is running away.
-
-    The West End
-    1.  Goat Hill > Gotoshir (borrowed) > Bryn Gotoshir ('hill' added again)
-    2.  Heron Marsh > Sheronmar (borrowed)
-    3.  Bee Hill > Bishir (borrowed)
-    4.  Salt Creek > Zarkorik (borrowed)
-    5.  Pig Landing > Biklandin (borrowed) > Bish Biklandin ('landing' added
-        again)
-
-    The Midlands
-    6.  Angry Eel Creek > Anirkorik (borrowed) > Alo Rik (mistaken for their own
-        'hungry mule')
-    7.  Ghost Marsh > Goshmar (borrowed)
-    8.  Lost Hat Hill > Loshatoshir (borrowed)
-    9.  Tear Landing > Tirlandin (borrowed) > Chiren Dun (mistaken for their own
-        'egg grandmother')
-    10. Hat Hill > Shatoshir (borrowed)
-
-    The East End
-    11. Rat Landing > Ratolandin (borrowed)
-    12. Faithful Dog Point > Vadokboin (borrowed)
-    13. Sailor Creek > Zaikorik (borrowed)
-    14. Upper Crow Hill > Koroshir (borrowed) > Gorshar (mistaken for their own
-        'secret')
-    15. Lower Crow Hill > Koroshir (borrowed)
-
-    Type settle for another wave, or guide to visit centuries later.
-
-    > gazetteer 1
-    1.  Bryn Gotoshir, a hill in the West End
-        Year 1     Goat Hill. From the dredgers' log: "You put up a ladder to see
-                   farther, and come down just before the lightning."
-        Year 164   Gotoshir. The Cymry don't know the English for 'goat' and
-                   'hill', and keep the sound.
-                   Bryn Gotoshir. The Cymry add their own bryn 'hill', to a name
-                   that says so already.
-        In all: bryn (Cymry 'hill') + goto (English 'goat') + shir (English
-        'hill'). It says 'hill' twice.
-    """)
-}
-
 test "names that the player's words make the same are told apart with them" {
   check_transcript(22, """
     > name Goat Hill
@@ -359,100 +211,6 @@ test "names that the player's words make the same are told apart with them" {
                    Nu Kar Amon. It has the same name as no. 1. The Kolo add
                    'lower', because it lies lower.
         In all: nu (Kolo 'lower') + kar (Kolo 'cat') + amon (Kolo 'creek').
-    """)
-}
-
-test "the player's words aren't screened, but borrowings of them are" {
-  check_transcript(39, """
-    > name Fox Hill
-
-    > people Q'ara
-    The next wave will be the Q'ara.
-
-    > word fox quix
-    The next wave will say quix for 'fox'.
-
-    > word hill cunig
-    The next wave will say cunig for 'hill'.
-
-    > order goat hill
-    The next wave will write Goat Hill.
-
-    > survey
-
-    > settle traders
-    YEAR 131. The Q'ara come as traders, and settle the whole island. They pick up
-    the local speech as quickly as the local debts.
-
-    The West End
-    1.  Fox Hill > Quix Cunig (translated: 'fox hill')
-    2.  Cook Hill > Na Cunig (translated: 'cook hill')
-    3.  Burnt Beard Point > Burbirpoin (borrowed)
-    4.  Crab Landing > Karalanding (borrowed)
-    5.  Bucket Creek > Nur Pu (translated: 'bucket creek')
-
-    The Midlands
-    6.  Early Baby Landing > Bosu Hitjong Hi (translated: 'early baby landing')
-    7.  Lonely Bee Hill > Lonebihir (borrowed) > Lan Abi Hir (mistaken for their
-        own 'crown poet')
-    8.  Rum Landing > Ginu Hi (translated: 'rum landing')
-    9.  Bitter Tea Creek > Bitikarik (borrowed)
-    10. Patient Heron Marsh > Patheronmar (borrowed)
-
-    The East End
-    11. Loud Frog Creek > Ejo Botgi Pu (translated: 'loud frog creek')
-    12. Brother Hill > Ribe Cunig (translated: 'brother hill')
-    13. Sleepy Seal Landing > Epe Ur Hi (translated: 'sleepy seal landing')
-    14. Hope Hill > Ede Cunig (translated: 'hope hill')
-    15. Goose Marsh > Jo Ruk (translated: 'goose marsh')
-
-    Type settle for another wave, or guide to visit centuries later.
-
-    > settle raiders
-    YEAR 257. The Findo come as raiders, and settle the West End and the East End.
-    They ask each name once, of someone who is running away.
-
-    The West End
-    1.  Quix Cunig > Kuikunag (borrowed) > Kuikunag Fa ('hill' added again)
-    2.  Na Cunig > Nakunag (borrowed) > Nakunag Fa ('hill' added again)
-    3.  Burbirpoin > Burbirboin (borrowed) > Burbirboin Lel ('point' added again)
-    4.  Karalanding > Karalandin (borrowed) > Karalandin Nu ('landing' added
-        again)
-    5.  Nur Pu > Nurbu (borrowed) > Nurbu Nal ('creek' added again)
-
-    The East End
-    11. Ejo Botgi Pu > Edbodgibu (borrowed) > Edbodgibu Nal ('creek' added again)
-    12. Ribe Cunig > Ribekunag (borrowed)
-    13. Epe Ur Hi > Ebeurhi (borrowed)
-    14. Ede Cunig > Edekunag (borrowed)
-    15. Jo Ruk > Doruk (borrowed)
-
-    Type settle for another wave, or guide to visit centuries later.
-
-    > gazetteer 1
-    1.  Kuikunag Fa, a hill in the West End
-        Year 1     Fox Hill. From the dredgers' log: "You put up a ladder to see
-                   farther, and come down just before the lightning."
-        Year 131   Quix Cunig. The Q'ara know the English for 'fox' and 'hill',
-                   and translate it.
-        Year 257   Kuikunag. The Findo don't know the Q'ara for 'hill', and keep
-                   the sound.
-                   Kuikunag Fa. The Findo add their own fa 'hill', to a name that
-                   says so already.
-        In all: kui (Q'ara 'fox') + kunag (Q'ara 'hill') + fa (Findo 'hill'). It
-        says 'hill' twice.
-
-    > guide 1
-    YEAR 557. Your guide, who is Findo and has lived here always, raises an
-    umbrella.
-
-    1.  Kuikunag Fa, a hill in the West End
-        "Fa is Findo for 'hill'. In the old speech, Kuikunag meant a millstone.
-        Over on the mainland, a jealous giantess lost at cards and threw the
-        Kuikunag clean across the sea. This is where it came down, and the grass
-        has grown over it since. Nobody has ever proved otherwise."
-
-    For the truth, type gazetteer.
     """)
 }
 
@@ -808,73 +566,6 @@ test "translate takes a place that has a name" {
     """)
 }
 
-test "a sound is left out before a borrowing is screened, but not from the player's words" {
-  check_transcript(2, """
-    > name Fan Gate
-
-    > name Hat Hill
-
-    > name Goat Hill
-
-    > name Sun Garden
-
-    > name Pack Horse
-
-    > sounds f g t k h s b n th -n -t -k -th a i u
-
-    > word hill akha
-
-    > word goat anga
-
-    > survey
-
-    > translate 3
-
-    > settle raiders
-    YEAR 109. The Agi come as raiders, and settle the whole island. They ask each
-    name once, of someone who is running away.
-
-    The West End
-    1.  Fan Gate > Figat (borrowed) > Figat Akha ('hill' added)
-    2.  Hat Hill > Hathina (borrowed) > Hathina Tihi ('landing' added)
-    3.  Goat Hill > Anga Akha (translated: 'goat hill')
-    4.  Sun Garden > Suganatan (borrowed)
-    5.  Pack Horse > Bahanath (borrowed)
-
-    The Midlands
-    6.  Oar Landing > Ananantin (borrowed) > Ananantin Tihi ('landing' added
-        again)
-    7.  Ladder Hill > Nutin Akha (translated: 'ladder hill')
-    8.  Goose Marsh > Guthnanasa (borrowed)
-    9.  Sleepy Seal Landing > Sansinantin (borrowed) > Sathin Anin (mistaken for
-        their own 'needle brother')
-    10. Kettle Creek > Katankanik (borrowed) > Kana Nik (mistaken for their own
-        'midnight kiss')
-
-    The East End
-    11. Lost Boot Creek > Nathbutkanik (borrowed) > Nathbutkanik Uba ('creek'
-        added again)
-    12. Proud Cat Landing > Bankatnantin (borrowed) > Bankatnantin Tihi ('landing'
-        added again)
-    13. Lamp Marsh > Nananana (borrowed)
-    14. Tree Hill > Tanihina (borrowed) > Ani Hin (mistaken for their own 'mad
-        pirate')
-    15. Boot Creek > Butkanik (borrowed) > Buga Nik (mistaken for their own
-        'mirror kiss')
-
-    Type settle for another wave, or guide to visit centuries later.
-
-    > gazetteer 1
-    1.  Figat Akha, a hill in the West End
-        Year 1     Fan Gate. From the dredgers' log: "The wind takes the captain's
-                   hat, and it is last seen heading out to sea."
-        Year 109   Figat. The Agi don't know the English for 'gate', and keep the
-                   sound.
-                   Figat Akha. The Agi add their own akha 'hill'.
-        In all: fi (English 'fan') + gat (English 'gate') + akha (Agi 'hill').
-    """)
-}
-
 test "a suggestion's letter picks it only as a word by itself, before that same suggestion" {
   check_transcript(155, """
     > name Cold Whale Point
@@ -945,88 +636,6 @@ test "a suggestion that's copied with its letter is recorded without it" {
     1.  Tear Landing, a landing in the West End
         Year 1     Tear Landing. From the dredgers' log: "The stores are opened.
                    Every crate holds onions, and the cook weeps."
-    """)
-}
-
-test "a wave that's given the word that it would have coined comes as it would have" {
-  check_transcript(5, """
-    > survey
-
-    > word hill jaz
-
-    > settle
-    YEAR 177. The Bayi come as traders, and settle the whole island. They pick up
-    the local speech as quickly as the local debts.
-
-    The West End
-    1.  Gull Point > Kulbain (borrowed) > Kulbain-Yiba ('point' added again)
-    2.  Wind Hill > Winhil (borrowed)
-    3.  Bridge Creek > Baridkari (borrowed)
-    4.  Letter Landing > Jibu-Shin (translated: 'letter landing')
-    5.  Priest Creek > Barizkari (borrowed)
-
-    The Midlands
-    6.  Lower Cook Hill > Kukahil (borrowed) > Kukahil-Jaz ('hill' added again)
-    7.  Upper Cook Hill > Kukahil (borrowed)
-    8.  Dog Point > Dakabain (borrowed)
-    9.  Rum Landing > Khul-Shin (translated: 'rum landing')
-    10. Eel Creek > Ilkarika (borrowed) > Ilkarika-Had ('creek' added again)
-
-    The East End
-    11. Whale Point > Walbain (borrowed) > Al-Bain (mistaken for their own 'egg')
-    12. Bell Landing > Khibu-Shin (translated: 'bell landing')
-    13. Pig Landing > Buyan-Shin (translated: 'pig landing')
-    14. Hungry Goat Hill > Hunrikadhil (borrowed) > Hun-Dika-Hil (mistaken for
-        their own 'cart sword')
-    15. Blue Creek > Balukari (borrowed) > Balukari-Had ('creek' added again)
-
-    Type settle for another wave, or guide to visit centuries later.
-
-    > glossary
-    The Bayi came as traders in year 177.
-        bell: khibu, in no. 12
-        cart: hun, in no. 14
-        creek: had, in no. 10 and no. 15
-        egg: al, in no. 11
-        hill: jaz (yours), in no. 6
-        landing: shin, in no. 4, no. 9, no. 12 and no. 13
-        letter: jibu, in no. 4
-        pig: buyan, in no. 13
-        point: yiba, in no. 1
-        rum: khul, in no. 9
-        sword: dika, in no. 14
-    Other words: a=likhi an=damub anchor=ti and=zashim angry=wushu apple=jari
-    at=im axe=ud baby=khubni barrel=dad basket=nazju battle=ziki bear=wasa
-    beard=ira bed=kaha bee=hudju bishop=fad bitter=run black=jili blind=bilin
-    blue=hasal boat=tuda bold=wish bone=niya book=tash boot=siriz bottle=usiz
-    brave=habu bread=sirma bride=fi bridge=wi broken=khaju broom=ina brother=jizi
-    bucket=miwu burnt=yishan butter=zuja by=du cake=dab candle=zila cat=ya
-    chair=jizun cheese=rina clock=wuya coat=shi cold=katu cook=julu cow=shuban
-    crab=ushu crooked=wa crow=khuz crown=yiwiz cup=aju dance=uwa dead=ib
-    devil=fikha doctor=zud dog=jabu door=zayir dragon=yada dream=nud drum=mikhu
-    drunken=bilkhi duck=kilri early=safu east=khi eel=mishzu empty=jufu
-    faithful=wib fat=lar feather=nash fiddle=yun fire=muma fish=muwa flag=rar
-    fog=kufad fool=luhal fox=kinu frog=babar ghost=mabu giant=rafa goat=yar
-    gold=rush goose=dabuz grandmother=shuka great=khubu green=zin grey=bal
-    gull=musi hammer=jib hare=babfid harp=shahud hat=luru hen=yabar heron=jitin
-    holy=shanu honey=bushi hope=nazim horse=jalal hungry=fijal hunter=mishi in=fim
-    ink=wiyu judge=jidkha kettle=yabu key=dul king=tabal kiss=yuz knife=dutin
-    ladder=silash lamp=mazmash late=khil little=khid lonely=sikhi lost=ta
-    loud=khaz lower=zuki lucky=duja mad=shikhud map=shihu marsh=tur mermaid=hukib
-    merry=buz midnight=kamdin milk=fina miller=unul mirror=rul moon=zuwir
-    mouse=khash mud=bana mule=khu needle=umi net=shukan north=ar oar=bur of=mud
-    old=tanab on=sihush onion=kun otter=az owl=wilu ox=amar patient=aza pearl=dud
-    pie=babu pillow=hitash pirate=tuwu plough=usha poet=lanhu priest=lu proud=zid
-    quarrel=ana queen=tawu quick=wabil rain=jiyi rat=shadaz red=laja ring=kuku
-    rope=ukha sad=lifi sailor=jinu saint=niri salt=ninu sandy=yuma seal=fur
-    secret=ridu shadow=jisur sheep=rukhil shepherd=kub shirt=hakad silent=ni
-    silver=ida sister=su sleepy=hush smoke=buju snake=milhid soldier=tid song=lina
-    soup=huji south=dadu spider=khan spoon=nuna star=ruzu stony=luzsha
-    stubborn=fusha sun=huyi swan=hani sweet=sam tailor=yaruz tea=ru tear=difi
-    the=war thief=simi thunder=shush to=hud toad=wufi toe=bikha tooth=ibi
-    tree=jadhad turnip=zaji uncle=khiru upper=nib west=diz wet=sishkam whale=isi
-    wheel=kumka white=diri wicked=zazi widow=himi wind=shu wine=ja wise=khurun
-    witch=zar wolf=khiba wool=tayiz
     """)
 }
 

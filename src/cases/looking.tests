@@ -115,3 +115,75 @@ test "the glossary lists an invented wave's words" {
     wine=cheshtek wise=shadu witch=zeshe wolf=len wool=rishkik
     """)
 }
+
+test "a name that two districts share leads walk to the first, and the gazetteer to both" {
+  check_transcript(7, """
+    > walk 15
+    15. A hill in the East End, 50 feet above the tide and 260 paces across. The
+        ground is black harbour mud.
+        The goat has got here first, and is waiting for you to plant another flag.
+          a) Goat Hill
+          b) Flag Hill
+          c) Hungry Goat Hill
+
+    > name Haven
+    You write it on the map: Haven.
+
+    1.  A landing in the West End, 4 feet above the tide and 250 paces across. The
+        ground is stony.
+        A bottle washes up with a letter in it. It is the bill for the dredging.
+          a) Letter Landing
+          b) Bottle Landing
+          c) Late Letter Landing
+
+    > walk 6
+    6.  A creek in the Midlands, 12 feet above the tide and 130 paces across. The
+        ground is grey silt.
+        The crew strike up a song. A frog joins in, and will not be drowned out.
+          a) Frog Creek
+          b) Song Creek
+          c) Loud Frog Creek
+
+    > name haven
+    You write it on the map: Haven.
+
+    7.  A hill in the Midlands, 70 feet above the tide and 90 paces across. The
+        ground is stony.
+        The cook sets down a whole cheese. It rolls all the way to the bottom.
+          a) Cheese Hill
+          b) Cook Hill
+          c) Quick Cheese Hill
+
+    > walk HAVEN
+    6.  Haven, a creek in the Midlands, 12 feet above the tide and 130 paces
+        across. The ground is grey silt.
+
+    > look
+    6.  Haven, a creek in the Midlands, 12 feet above the tide and 130 paces
+        across. The ground is grey silt.
+
+    > walk 15
+    15. Haven, a hill in the East End, 50 feet above the tide and 260 paces
+        across. The ground is black harbour mud.
+
+    > walk
+    1.  A landing in the West End, 4 feet above the tide and 250 paces across. The
+        ground is stony.
+        A bottle washes up with a letter in it. It is the bill for the dredging.
+          a) Letter Landing
+          b) Bottle Landing
+          c) Late Letter Landing
+
+    > gazetteer haven
+    6.  Haven, a creek in the Midlands
+        Year 1     Haven. From the dredgers' log: "The crew strike up a song. A
+                   frog joins in, and will not be drowned out."
+
+    15. Haven, a hill in the East End
+        Year 1     Haven. From the dredgers' log: "The goat has got here first,
+                   and is waiting for you to plant another flag."
+
+    > gazetteer 1
+    1.  (no name yet), a landing in the West End
+    """)
+}

@@ -84,3 +84,49 @@ test "names that the player's words make the same are told apart with them" {
         In all: nu (Kolo 'lower') + kar (Kolo 'cat') + amon (Kolo 'creek').
     """)
 }
+
+test "a name that has every comparison in it is told apart by its ground" {
+  check_transcript(7, """
+    > name Upper Lower Great Little North South East West
+    You write it on the map: Upper Lower Great Little North South East West.
+
+    2.  A landing in the West End, 10 feet above the tide and 160 paces across.
+        The ground is red clay.
+        You claim the island aloud. A crab disputes it, by the toe.
+          a) Crab Landing
+          b) Toe Landing
+          c) Brave Crab Landing
+
+    > name Upper Lower Great Little North South East West
+    You write it on the map: Upper Lower Great Little North South East West.
+
+    1.  Upper Lower Great Little North South East West is also the name of no. 2,
+        so this one becomes Stony Upper Lower Great Little North South East West,
+        because its ground is stony.
+
+    2.  Upper Lower Great Little North South East West is also the name of no. 1,
+        so this one becomes Red Upper Lower Great Little North South East West,
+        because its ground is red.
+
+    3.  A creek in the West End, 39 feet above the tide and 110 paces across. The
+        ground is white with dredged chalk.
+        You fill the kettle and make the island's first tea. The water is salt.
+          a) Kettle Creek
+          b) Salt Creek
+          c) Bitter Tea Creek
+
+    > gazetteer 2
+    2.  Red Upper Lower Great Little North South East West, a landing in the West
+        End
+        Year 1     Upper Lower Great Little North South East West. From the
+                   dredgers' log: "You claim the island aloud. A crab disputes it,
+                   by the toe."
+                   Red Upper Lower Great Little North South East West. It has the
+                   same name as no. 1. The dredgers add 'red', because its ground
+                   is red.
+        In all: red (English 'red') + upper (English 'upper') + lower (English
+        'lower') + great (English 'great') + little (English 'little') + north
+        (English 'north') + south (English 'south') + east (English 'east') + west
+        (English 'west').
+    """)
+}

@@ -187,3 +187,182 @@ test "a name that two districts share leads walk to the first, and the gazetteer
     1.  (no name yet), a landing in the West End
     """)
 }
+
+test "the whole tour gives a legend for every place" {
+  check_transcript(219, """
+    > survey
+    The crew fan out with pencils.
+
+    The West End
+       1 landing  Rat Landing
+       2 creek    Sailor Creek
+       3 hill     Cook Hill
+       4 landing  Onion Landing
+       5 point    Dog Point
+    The Midlands
+       6 landing  Clock Landing
+       7 creek    Lost Boot Creek
+       8 creek    Mud Creek
+       9 marsh    Battle Marsh
+      10 hill     Burnt Ladder Hill
+    The East End
+      11 point    Dance Point
+      12 landing  Bottle Landing
+      13 creek    Ink Creek
+      14 creek    Wet Priest Creek
+      15 hill     Tree Hill
+
+    Every place has its name. Type settle to see who comes next.
+
+    > settle
+    YEAR 76. The Ramo come as farmers, and settle the whole island. They learn as
+    much as can be learned over a fence.
+
+    The West End
+    1.  Rat Landing > Ratlanding (borrowed)
+    2.  Sailor Creek > Saikarik (borrowed)
+    3.  Cook Hill > Kukhir (borrowed)
+    4.  Onion Landing > Onilanding (borrowed) > On Landing (mistaken for their own
+        'cow')
+    5.  Dog Point > Leye Men (translated: 'dog point')
+
+    The Midlands
+    6.  Clock Landing > Kaloklanding (borrowed) > Kahok Landing (mistaken for
+        their own 'turnip')
+    7.  Lost Boot Creek > Creek (cut short) > Den (translated: 'creek') > Jer Den
+        ('little' added, to tell it apart)
+    8.  Mud Creek > Creek (cut short) > Den (translated: 'creek') > Som Den
+        ('great' added, to tell it apart)
+    9.  Battle Marsh > Juno Lar (translated: 'battle marsh')
+    10. Burnt Ladder Hill > Bong Jake Lok (translated: 'burnt ladder hill')
+
+    The East End
+    11. Dance Point > Parung Men (translated: 'dance point')
+    12. Bottle Landing > Boterlanding (borrowed) > Got Ar Landing (mistaken for
+        their own 'snake kettle')
+    13. Ink Creek > Mejo Den (translated: 'ink creek')
+    14. Wet Priest Creek > Betparkarik (borrowed)
+    15. Tree Hill > Jeta Lok (translated: 'tree hill')
+
+    Type settle for another wave, or guide to visit centuries later.
+
+    > settle
+    YEAR 146. The Geru come as pilgrims, and settle the West End and the East End.
+    They keep to themselves, and find a meaning in everything.
+
+    The West End
+    1.  Ratlanding > Ratolandin (borrowed) > Rato-Le-Nen (mistaken for their own
+        'sister midnight')
+    2.  Saikarik > Zaikarik (borrowed) > Zashi-Karo (mistaken for their own
+        'quarrel otter')
+    3.  Kukhir > Kukshir (borrowed)
+    4.  On Landing > Onlandin (borrowed) > On-Le-Nen (mistaken for their own
+        'sister midnight')
+    5.  Leye Men > Leremen (borrowed)
+
+    The East End
+    11. Parung Men > Barunmen (borrowed) > Baluk-Nen (mistaken for their own
+        'sister tooth')
+    12. Got Ar Landing > Goarlandin (borrowed) > Nok-Goarlandin ('landing' added
+        again)
+    13. Mejo Den > Medoden (borrowed)
+    14. Betparkarik > Bebarkarik (borrowed) > Be-Ar-Karo (mistaken for their own
+        'quarrel sailor')
+    15. Jeta Lok > Detalok (borrowed) > Rav-Detalok ('hill' added again)
+
+    Type settle for another wave, or guide to visit centuries later.
+
+    > guide
+    YEAR 446. Your guide, who is Geru and has lived here always, raises an
+    umbrella.
+
+    1.  Rato-Le-Nen, a landing in the West End
+        "Le-Nen is Geru for 'sister midnight'. When forty warships came, the
+        Sister stood here alone and held up the Midnight. The admiral thought it
+        over and went home. Rato is what the neighbours said, and I won't
+        translate it. Nobody has ever proved otherwise."
+
+    2.  Zashi-Karo, a creek in the West End
+        "Zashi-Karo is Geru for 'quarrel otter'. It used to run the other way.
+        Then the Otter dropped the Quarrel in, and shouted at the water until it
+        turned round and brought it back. We still get the day off."
+
+    3.  Kukshir, a hill in the West End
+        "Kukshir was a jealous giantess. Over on the mainland, Kukshir lost at
+        cards and threw a millstone clean across the sea. This is where it came
+        down, and the grass has grown over it since. Dogs won't go near the spot."
+
+    4.  On-Le-Nen, a landing in the West End
+        "Le-Nen is Geru for 'sister midnight'. A sailor promised to come back with
+        the Midnight, and the Sister waited on this spot for sixty years. He did
+        come back, but he'd forgotten to get it. On is the noise that it all made.
+        It's all in the records, which were lost in a fire."
+
+    5.  Leremen, a point in the West End
+        "'Leremen!' is a very old oath, and I'll tell you what provoked it. When a
+        spyglass floated out to sea, a sea captain walked out after it, and the
+        land went along too, as far as it dared. No questions until the end, thank
+        you."
+
+    6.  Kahok Landing, a landing in the Midlands
+        "Kahok is Ramo for 'turnip'. Out in a boat one day, a fisherman went
+        fishing with the Turnip for bait, and hauled up the whole island. This is
+        where the hook went in. Landing was the only witness. My grandmother knew
+        someone who was there."
+
+    7.  Jer Den, a creek in the Midlands
+        "Jer Den is Ramo for 'little creek'. There's no need to say more, since
+        everyone knows the story. Under the deepest pool lives a water sprite,
+        keeping watch over a silver comb. Look in at midnight and you'll see them
+        both, and be married or drowned within the year. We say 'little' because
+        it shrank in a wet summer. It's on all the tea towels."
+
+    8.  Som Den, a creek in the Midlands
+        "Som Den is Ramo for 'great creek'. There's no need to say more, since
+        everyone knows the story. It was a mighty river once, until a ferryman
+        swapped most of it for a mill wheel. Everyone agreed at the time that it
+        was a good price. We say 'great' because of the great deal that's been
+        said about it. A professor came to disprove it, and caught a cold."
+
+    9.  Juno Lar, a marsh in the Midlands
+        "Juno Lar is Ramo for 'battle marsh'. There's a city under there, with
+        golden roofs. It was perfectly dry until a mayor moved the Battle to see
+        what was underneath. The children act it out every spring."
+
+    10. Bong Jake Lok, a hill in the Midlands
+        "Bong Jake Lok is Ramo for 'burnt ladder hill'. One night a blacksmith saw
+        the Burnt Ladder caught in a cloud, and piled up all this, a basket at a
+        time, to reach it. Then the cloud moved. You can see the marks, in the
+        right light."
+
+    11. Baluk-Nen, a point in the East End
+        "Baluk-Nen is Geru for 'sister tooth'. It's the start of a bridge to the
+        mainland. The Devil was building it for the Sister, but downed tools on
+        hearing that he'd be paid with the Tooth. There used to be a plaque."
+
+    12. Nok-Goarlandin, a landing in the East End
+        "Nok is Geru for 'landing'. Goarlandin was a runaway princess. The first
+        to set foot on the island was Goarlandin, who had crossed the sea in nine
+        days, clinging to a soup tureen. All the best families are descended from
+        one or the other. There's a song about it, with ninety verses."
+
+    13. Medoden, a creek in the East End
+        "In the old speech, Medoden meant a love letter. There was no water here
+        until a milkmaid lost the Medoden, and sat down to cry about it. It turned
+        up the next day, but by then there were trout. Mind your feet, please."
+
+    14. Be-Ar-Karo, a creek in the East End
+        "Ar-Karo is Geru for 'quarrel sailor'. For a bet, the Sailor dragged the
+        Quarrel from here to the sea, and the rain filled the groove. The bends
+        are where there used to be taverns. Be was the only witness. They tell it
+        differently in the next village, but they would."
+
+    15. Rav-Detalok, a hill in the East End
+        "Rav is Geru for 'hill'. Detalok was our first king. This is the grave of
+        Detalok, who asked to be buried with the royal bathtub. Each mourner
+        brought one handful of earth, so you can see how many came to make sure.
+        My cousin sells a very good postcard of it."
+
+    For the truth, type gazetteer.
+    """)
+}

@@ -437,3 +437,119 @@ test "a name picks a place in each district, and they translate the name that it
         In all: fupi (Lowo 'south') + ola (Lowo 'haven').
     """)
 }
+
+test "a name made of a word that the player gave can be picked, even with an apostrophe" {
+  check_transcript(6, """
+    > name Goat
+    You write it on the map: Goat.
+
+    2.  A creek in the West End, 30 feet above the tide and 120 paces across. The
+        ground is grey silt.
+        An otter eats a fish at you, slowly, without once looking away.
+          a) Otter Creek
+          b) Fish Creek
+          c) Fat Otter Creek
+
+    > word goat 'amon
+    The next wave will say 'amon for 'goat'.
+
+    > survey
+    The crew fan out with pencils.
+
+    The West End
+       1 point    Goat
+       2 creek    Otter Creek
+       3 creek    Ink Creek
+       4 hill     Hope Hill
+       5 landing  Sleepy Seal Landing
+    The Midlands
+       6 landing  Lucky Pig Landing
+       7 creek    Kiss Creek
+       8 landing  Pig Landing
+       9 hill     Sleepy Doctor Hill
+      10 point    Gull Point
+    The East End
+      11 landing  North Crab Landing
+      12 landing  South Crab Landing
+      13 hill     Cheese Hill
+      14 marsh    Fog Marsh
+      15 creek    Bucket Creek
+
+    Every place has its name. Type settle to see who comes next.
+
+    > translate 1
+    The next wave will translate no. 1, Goat.
+
+    > settle raiders
+    YEAR 177. The Timi come as raiders, and settle the whole island. They ask each
+    name once, of someone who is running away.
+
+    The West End
+    1.  Goat > 'Amon (translated: 'goat')
+    2.  Otter Creek > Oterkorik (borrowed)
+    3.  Ink Creek > Inkorik (borrowed) > Lan Inkorik ('creek' added again)
+    4.  Hope Hill > Shoboshir (borrowed)
+    5.  Sleepy Seal Landing > Zozirlandin (borrowed)
+
+    The Midlands
+    6.  Lucky Pig Landing > Lukbiklandin (borrowed)
+    7.  Kiss Creek > Kishkorik (borrowed) > Kishu Ruk (mistaken for their own
+        'beard silver')
+    8.  Pig Landing > Biklandin (borrowed)
+    9.  Sleepy Doctor Hill > Zodoktorshir (borrowed) > Zuto Torshu (mistaken for
+        their own 'baby widow')
+    10. Gull Point > Gurboin (borrowed)
+
+    The East End
+    11. North Crab Landing > Koralandin (borrowed)
+    12. South Crab Landing > Koralandin (borrowed) > Kora Lano Dun (mistaken for
+        their own 'honey sheep')
+    13. Cheese Hill > Chishir (borrowed) > Mo Chishir ('hill' added again)
+    14. Fog Marsh > Vokmar (borrowed) > Dekek Vokmar ('marsh' added again)
+    15. Bucket Creek > Bukekorik (borrowed)
+
+    Type settle for another wave, or guide to visit centuries later.
+
+    > translate amon
+    The next wave will translate no. 1, 'Amon.
+
+    > word goat gafr
+    The next wave will say gafr for 'goat'.
+
+    > settle raiders
+    YEAR 298. The Kikhar come as raiders, and settle the whole island. They ask
+    each name once, of someone who is running away.
+
+    The West End
+    1.  'Amon > Gafr (translated: 'goat')
+    2.  Oterkorik > Atarkari (borrowed) > Halma-Atarkari ('creek' added again)
+    3.  Lan Inkorik > Laninkari (borrowed)
+    4.  Shoboshir > Shabashir (borrowed)
+    5.  Zozirlandin > Zazirlandin (borrowed) > Khi-Zazirlandin ('landing' added
+        again)
+
+    The Midlands
+    6.  Lukbiklandin > Lubilandin (borrowed)
+    7.  Kishu Ruk > Kishuruka (borrowed) > Halma-Kishuruka ('creek' added)
+    8.  Biklandin > Bikalandin (borrowed) > Khi-Bikalandin ('landing' added again)
+    9.  Zuto Torshu > Zutatarshu (borrowed) > Nush-Zutatarshu ('hill' added)
+    10. Gurboin > Kurbain (borrowed)
+
+    The East End
+    11. Koralandin > Karalandin (borrowed)
+    12. Kora Lano Dun > Karlanadun (borrowed)
+    13. Mo Chishir > Matishir (borrowed) > Nush-Matishir ('hill' added again)
+    14. Dekek Vokmar > Dafakamar (borrowed)
+    15. Bukekorik > Bukakari (borrowed) > Halma-Bukakari ('creek' added again)
+
+    Type settle for another wave, or guide to visit centuries later.
+
+    > gazetteer 1
+    1.  Gafr, a point in the West End
+        Year 1     Goat. From the dredgers' log: "Somebody has a fiddle, and the
+                   purser's widow dances until the tide takes the floor."
+        Year 177   'Amon. The Timi know the English for 'goat', and translate it.
+        Year 298   Gafr. The Kikhar know the Timi for 'goat', and translate it.
+        In all: gafr (Kikhar 'goat').
+    """)
+}

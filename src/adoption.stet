@@ -109,10 +109,12 @@ fn change_vowel(edit parts: [Part], letter: Int) {
 
   var at = 0
   for index, edit part in parts {
-    invariant every other, now in parts { is_screening(now.sounds, (old parts)[other].sounds) }
+    invariant every other, now in parts {
+      differ_only_by_a_or_i(now.sounds, (old parts)[other].sounds)
+    }
 
     for edit sound in part.sounds {
-      invariant is_screening(part.sounds, (old parts)[index].sounds)
+      invariant differ_only_by_a_or_i(part.sounds, (old parts)[index].sounds)
 
       if at == letter {
         sound = if sound == :a { :i } else { :a }
@@ -126,7 +128,7 @@ fn change_vowel(edit parts: [Part], letter: Int) {
 }
 
 // The sounds are as they were, but for some that have become a or i.
-spec fn is_screening(now: [Sound], was: [Sound]) -> Bool {
+spec fn differ_only_by_a_or_i(now: [Sound], was: [Sound]) -> Bool {
   now.size == was.size and every at, sound in now { sound == was[at] or sound is :a | :i }
 }
 
@@ -146,12 +148,12 @@ fn is_weighty(part: Part) -> Bool {
   vocabulary.role(part.meaning) is not some(:little | :position)
 }
 
-pub fn can_translate(name: Name, people: People) -> Bool {
+pub fn is_fully_understood(name: Name, people: People) -> Bool {
   name.parts.all(part => people.understands(part))
 }
 
 // `made` says what `found` said, word for word, in this language.
-pub spec fn is_translation(made: Name, found: Name, language: Str) -> Bool {
+pub spec fn is_word_for_word(made: Name, found: Name, language: Str) -> Bool {
   made.parts.size == found.parts.size and every at, part in found.parts {
     not part.is_fossil and made.parts[at].is_word(part.meaning, language)
   }
@@ -164,7 +166,7 @@ pub fn translate(name: Name, people: People) -> Name {
     not part.is_fossil and people.learned.has((part.language, part.meaning))
   }
 
-  claim is_translation(result, name, people.language.name)
+  claim is_word_for_word(result, name, people.language.name)
   claim result.style == people.language.style
 
   Name {

@@ -45,13 +45,13 @@ test "a name is translated only when all of it is understood" {
   name = names.parse("Goat Hill")
   people.learned.add(("English", "goat"))
   people.learned.add(("Other", "hill"))
-  expect not can_translate(name, people)
+  expect not is_fully_understood(name, people)
 
   people.learned.add(("English", "hill"))
-  expect can_translate(name, people)
+  expect is_fully_understood(name, people)
   expect translate(name, people).written().lower_ascii()
     == "{people.language.word("hill").spelling} {people.language.word("goat").spelling}"
 
   // The words are still in there, but only as a sound.
-  expect not can_translate(borrow(name, people), people)
+  expect not is_fully_understood(borrow(name, people), people)
 }

@@ -54,7 +54,7 @@ pub data Shore { north: Int, south: Int }
 pub data Island { shores: List<Shore>, sites: List<Site> }
 
 // A site's number finds it, and no two in a district have the same ground.
-pub spec fn are_distinct(sites: [Site]) -> Bool {
+pub spec fn have_own_numbers_and_grounds(sites: [Site]) -> Bool {
   every at, site in sites {
     site.number == at + 1 and every other in 0..at {
       sites[other].region != site.region or sites[other].ground != site.ground
@@ -63,13 +63,13 @@ pub spec fn are_distinct(sites: [Site]) -> Bool {
 }
 
 pub fn dredge(edit rng: random.Rng) -> Island {
-  claim are_distinct(result.sites)
+  claim have_own_numbers_and_grounds(result.sites)
 
   var island = Island { shores: coastline(edit rng), sites: [] }
   for done, region in Region.all {
     grounds = rng.sample(Ground.all, sites_per_district)
     for slot, kind in district_kinds(edit rng) {
-      invariant are_distinct(island.sites)
+      invariant have_own_numbers_and_grounds(island.sites)
       invariant every site in island.sites {
         Int(site.region) < done
           or (site.region == region

@@ -34,14 +34,14 @@ fn Word.sounds(self) -> List<Sound> {
 
 pub data Language { name: Text, style: Style, words: Map<Text, Word> }
 
-pub spec fn Language.is_screened(self) -> Bool {
+pub spec fn Language.coined_nothing_offensive(self) -> Bool {
   every _, word in @words {
     if word is :coined(said) { not is_offensive(sounds.spell(said)) }
   }
 }
 
 // No two meanings share a word, even but for its apostrophes.
-pub spec fn are_distinct(words: Map<Text, Word>) -> Bool {
+pub spec fn have_no_homonyms(words: Map<Text, Word>) -> Bool {
   every meaning, word in words {
     every other, other_word in words { other == meaning or word.letters() != other_word.letters() }
   }
@@ -70,7 +70,7 @@ pub fn invent(
   edit rng: random.Rng,
   given: Lexicon = Lexicon(),
 ) -> Language {
-  claim result.is_screened() and are_distinct(result.words)
+  claim result.coined_nothing_offensive() and have_no_homonyms(result.words)
   claim result.name == old name and are_made_of(result.words, given, accent)
   claim every meaning in meanings { result.words.has(meaning) }
 
@@ -89,7 +89,7 @@ pub fn invent(
   }
 
   for meaning in meanings {
-    invariant are_distinct(words) and are_made_of(words, given, accent)
+    invariant have_no_homonyms(words) and are_made_of(words, given, accent)
     invariant every _, word in words { spellings.has(word.letters()) }
 
     // The player's word for this meaning is no clash, so it's free while this one is coined.

@@ -31,7 +31,7 @@ pub spec fn Step.follows(self, before: Name) -> Bool {
   parts = @name.parts
   match @change {
     :borrowed => adoption.is_borrowing(@name, before)
-    :translated => adoption.is_translation(@name, before, @by)
+    :translated => adoption.is_word_for_word(@name, before, @by)
     :mistaken => mishearing.is_mistake(@name, before, @by)
     :extended(kind) =>
       parts[..parts.size - 1] == before.parts and parts[parts.size - 1].is_word(kind.name, @by)
@@ -77,10 +77,11 @@ pub spec fn Lineage.is_work_of(self, people: People, earlier: Lineage) -> Bool {
 }
 
 // The first step since `earlier` put its name, word for word, into this language's words and order.
-pub spec fn Lineage.translates(self, earlier: Lineage, language: Language) -> Bool {
+// Any steps may follow.
+pub spec fn Lineage.was_translated_first(self, earlier: Lineage, language: Language) -> Bool {
   step = @steps.get(earlier.steps.size) else return false
   step.change is :translated
-    and adoption.is_translation(step.name, earlier.name(), language.name)
+    and adoption.is_word_for_word(step.name, earlier.name(), language.name)
     and step.name.style == language.style
 }
 
@@ -106,7 +107,7 @@ pub fn Lineage.borrow(edit self, people: People) {
 }
 
 pub fn Lineage.translate(edit self, people: People) {
-  proved require adoption.can_translate(@name(), people)
+  proved require adoption.is_fully_understood(@name(), people)
 
   name = adoption.translate(@name(), people)
   @steps.push(Step { by: people.language.name, change: :translated, name })

@@ -4,7 +4,7 @@ import ./island { Region, Site }
 import ./languages { Language }
 import ./lineage { Step }
 import ./names { Part }
-import ./places { Place, all_continue, all_stay_pickable, are_distinct }
+import ./places { Place, all_continue, all_stay_pickable, have_own_numbers_and_grounds }
 
 pub fn are_namesakes(a: Place, b: Place) -> Bool {
   // The other claims rest on this function, so a slip in it would leave them all true.
@@ -27,7 +27,7 @@ pub spec fn are_all_apart(places: [Place]) -> Bool {
 // neighbour already had, and since no two neighbours share a ground, that can't go on. That needs
 // the language to have a different word for each ground.
 pub fn tell_apart(edit places: [Place], language: Language) {
-  proved require are_distinct(places) and are_all_true(places)
+  proved require have_own_numbers_and_grounds(places) and are_all_true(places)
   claim are_all_apart(places) and are_all_true(places)
   claim all_continue(places, old places) and all_stay_pickable(places, old places)
 
@@ -74,7 +74,9 @@ fn find_namesake(places: [Place]) -> Int? {
 
 // Adds a word to the name of `places[first]`, and to that of each of its namesakes.
 fn split_group(edit places: [Place], first: Int, language: Language) {
-  proved require has_namesake(places, first) and are_distinct(places) and are_all_true(places)
+  proved require has_namesake(places, first)
+    and have_own_numbers_and_grounds(places)
+    and are_all_true(places)
   claim are_all_true(places)
   claim all_continue(places, old places) and all_stay_pickable(places, old places)
   claim every at in 0..places.size {

@@ -42,8 +42,8 @@ pub spec fn Place.continues(self, earlier: Place) -> Bool {
   }
 }
 
-pub spec fn are_distinct(places: [Place]) -> Bool {
-  island.are_distinct(places.map(place => place.site))
+pub spec fn have_own_numbers_and_grounds(places: [Place]) -> Bool {
+  island.have_own_numbers_and_grounds(places.map(place => place.site))
 }
 
 pub spec fn all_continue(places: [Place], earlier: [Place]) -> Bool {

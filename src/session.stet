@@ -210,7 +210,7 @@ fn Session.settle(edit self, operand: Str) -> Text {
     @next_wave.picked.is_empty() and every at, place in old @history.places {
       if (old @next_wave).picks(place) {
         @history.settlers.last() is some(newcomers)
-          and world.is_as_promised(@history.places[at], place, newcomers)
+          and world.was_translated_and_at_most_told_apart(@history.places[at], place, newcomers)
       }
     }
   }

@@ -23,15 +23,15 @@ pub spec fn is_taken_over(place: Place, earlier: Place, people: People) -> Bool 
 }
 
 // The people have translated the name, and done nothing else with it.
-pub spec fn is_translated(place: Place, earlier: Place, people: People) -> Bool {
+pub spec fn was_only_translated(place: Place, earlier: Place, people: People) -> Bool {
   place.lineage is some(now)
     and earlier.lineage is some(was)
-    and now.translates(was, people.language)
+    and now.was_translated_first(was, people.language)
     and now.steps.size == was.steps.size + 1
 }
 
 // The people come to the place, and have learned every word of its name.
-pub spec fn can_translate(place: Place, people: People) -> Bool {
+pub spec fn settles_and_knows_name(place: Place, people: People) -> Bool {
   people.regions.has(place.site.region)
     and place.lineage is some(record)
     and people.has_learned(record.name())
@@ -42,12 +42,12 @@ pub spec fn can_translate(place: Place, people: People) -> Bool {
 pub fn take_over(edit places: [Place], people: People, picked: Set<Int>, edit rng: random.Rng) {
   proved require people.settles_each_once()
   proved require every place in places {
-    if picked.has(place.site.number) { can_translate(place, people) }
+    if picked.has(place.site.number) { settles_and_knows_name(place, people) }
   }
 
   claim all_continue(places, old places)
   claim every at, place in places {
-    if picked.has(place.site.number) { is_translated(place, (old places)[at], people) }
+    if picked.has(place.site.number) { was_only_translated(place, (old places)[at], people) }
   }
 
   claim every at, place in places {
@@ -69,7 +69,9 @@ pub fn take_over(edit places: [Place], people: People, picked: Set<Int>, edit rn
         if people.regions[..done].has(other.site.region)
             or (at < index and other.site.region == region) {
           is_taken_over(other, (old places)[at], people)
-            and if picked.has(other.site.number) { is_translated(other, (old places)[at], people) }
+            and if picked.has(other.site.number) {
+              was_only_translated(other, (old places)[at], people)
+            }
         } else {
           other == (old places)[at]
         }
@@ -89,12 +91,12 @@ fn adopt(edit record: Lineage, kind: Kind, people: People, is_picked: Bool, edit
   claim record.is_work_of(people, old record) and record.steps.size > old record.steps.size
   claim record.name().is_in(people.language.name)
   claim if is_picked and people.has_learned((old record).name()) {
-    record.translates(old record, people.language)
+    record.was_translated_first(old record, people.language)
       and record.steps.size == old record.steps.size + 1
   }
 
   found = record.name()
-  if adoption.can_translate(found, people) {
+  if adoption.is_fully_understood(found, people) {
     // Chance is drawn even when a pick overrules it.
     would_translate = rng.chance(translating_chance)
     if would_translate or is_picked { record.translate(people) } else { record.borrow(people) }

@@ -10,7 +10,7 @@ import ./lineage { Lineage, Naming }
 import ./names { Name }
 import ./namesakes
 import ./peoples { Calling, People }
-import ./places { Place, all_continue, all_stay_pickable, are_distinct }
+import ./places { Place, all_continue, all_stay_pickable, have_own_numbers_and_grounds }
 import ./prose { capitalize }
 import ./settling
 import ./sounds
@@ -35,15 +35,15 @@ pub type World {
   // No two places in a district have the same name.
   claim namesakes.are_all_apart(@places)
   // A place's number finds it, and its ground tells it from its neighbours.
-  claim are_distinct(@places)
+  claim have_own_numbers_and_grounds(@places)
   // A distinguishing word is true of the place that gained it, and not of its rivals.
   claim namesakes.are_all_true(@places)
   // No wave knows a word that it couldn't have heard from the locals.
   claim every wave, people in @settlers { could_have_learned(people, @settlers[..wave]) }
   // No word that a wave coined has a screened run of letters.
-  claim every people in @settlers { people.language.is_screened() }
+  claim every people in @settlers { people.language.coined_nothing_offensive() }
   // No two of a wave's meanings share a word.
-  claim every people in @settlers { languages.are_distinct(people.language.words) }
+  claim every people in @settlers { languages.have_no_homonyms(people.language.words) }
   // A wave had learned each part of any name that it translated, and any word that it cut one down
   // to.
   claim every place in @places { was_understood(place, @settlers) }
@@ -122,7 +122,7 @@ pub fn World.settle(edit self, calling: Calling?, described: Description = Descr
   // They translate each picked name, and do nothing more to it than tell it from a namesake.
   claim every at, place in @places {
     if described.picks(place) {
-      is_as_promised(place, (old @places)[at], @settlers[@settlers.size - 1])
+      was_translated_and_at_most_told_apart(place, (old @places)[at], @settlers[@settlers.size - 1])
     }
   }
 
@@ -142,11 +142,11 @@ pub fn World.settle(edit self, calling: Calling?, described: Description = Descr
 fn World.next_people(edit self, calling: Calling?, described: Description) -> People {
   proved require can_keep_picks(@places, described)
   claim identical(self, World { ..old self, spent_names: @spent_names, rng: @rng })
-  claim could_have_learned(result, @settlers) and result.language.is_screened()
-  claim is_as_described(result, described) and languages.are_distinct(result.language.words)
+  claim could_have_learned(result, @settlers) and result.language.coined_nothing_offensive()
+  claim is_as_described(result, described) and languages.have_no_homonyms(result.language.words)
   claim result.settles_each_once()
   claim every place in @places {
-    if described.picks(place) { settling.can_translate(place, result) }
+    if described.picks(place) { settling.settles_and_knows_name(place, result) }
   }
 
   accent = described.accent else @accents[@settlers.size % @accents.size]
@@ -185,7 +185,7 @@ fn World.next_people(edit self, calling: Calling?, described: Description) -> Pe
   for done, place in @places {
     invariant people.regions == regions and could_have_learned(people, @settlers)
     invariant every other in @places[..done] {
-      if described.picks(other) { settling.can_translate(other, people) }
+      if described.picks(other) { settling.settles_and_knows_name(other, people) }
     }
 
     if not described.picks(place) { continue }
@@ -201,10 +201,16 @@ pub spec fn can_keep_picks(places: [Place], described: Description) -> Bool {
   }
 }
 
-pub spec fn is_as_promised(place: Place, earlier: Place, people: People) -> Bool {
+// What a pick promises. Unlike `settling.was_only_translated`, it allows for the distinguishing
+// words that are added once the wave has dealt with every name.
+pub spec fn was_translated_and_at_most_told_apart(
+  place: Place,
+  earlier: Place,
+  people: People,
+) -> Bool {
   place.lineage is some(now)
     and earlier.lineage is some(was)
-    and now.translates(was, people.language)
+    and now.was_translated_first(was, people.language)
     and every at in was.steps.size + 1..now.steps.size {
       now.steps[at].change is :distinguished(..)
     }

@@ -3,11 +3,13 @@ import random
 import ./sounds { Sound }
 
 // A syllable is a vowel, which may have a consonant before it and one of the `endings` after it.
-// The first vowel is the one that they slip between consonants. `is_given` is true of the player's.
+// The first vowel is the one that they slip between consonants.
 pub data Accent {
   consonants: List<Sound>,
   endings: List<Sound>,
   vowels: List<Sound>,
+  // The player gave these sounds. Only then is a sound left out where it would meet the next and
+  // spell one that they lack, as t and h spell th. A built-in accent keeps both.
   is_given: Bool = false,
 } where consonants.size > 0 and vowels.size > 0
 

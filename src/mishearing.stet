@@ -53,9 +53,17 @@ fn own_words_like(name: Name, language: Language) -> Name? {
     }
   }
 
-  // This allows a near miss in a little over half of the sounds.
-  if 4 * best.distance > 5 * heard.size { return none }
+  if not is_close_enough(best, heard) { return none }
   names.from_spoken(best.spoken, language.style)
+}
+
+// A guess may be this far from what was heard for each stretch of this many sounds. A near miss,
+// such as p for b, is a distance of 2, so that allows one in a little over half of the sounds.
+const max_distance_per_stretch = 5
+const sounds_per_stretch = 4
+
+fn is_close_enough(guess: Guess, heard: [Sound]) -> Bool {
+  sounds_per_stretch * guess.distance <= max_distance_per_stretch * heard.size
 }
 
 fn closest(heard: [Sound], words: [Part]) -> Guess? {

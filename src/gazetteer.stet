@@ -3,7 +3,7 @@ import ./lineage { Lineage }
 import ./names { Name, Part }
 import ./peoples { People }
 import ./places { Place }
-import ./prose { listed, wrap }
+import ./prose { listed, listed_places, wrap }
 import ./reports { indented }
 import ./world { World }
 
@@ -66,7 +66,7 @@ fn account(record: Lineage, at: Int, people: People?) -> Text {
     }
     :shortened(kind) => "{they} keep only the part that means '{kind.name}'."
     :distinguished(distinction, rivals) => {
-      others = listed(rivals.map(number => "no. {number}"))
+      others = listed_places(rivals)
       "It has the same name as {others}. {they} add '{distinction.word()}', because {distinction.reason()}."
     }
   }

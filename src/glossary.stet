@@ -1,7 +1,7 @@
 // Lists the words of a wave's language, and the names that they're in now.
 import ./peoples { People }
 import ./places { Place }
-import ./prose { listed, wrap }
+import ./prose { listed_places, wrap }
 import ./reports { indented }
 
 pub fn page(people: People, places: [Place]) -> Text {
@@ -18,9 +18,7 @@ pub fn page(people: People, places: [Place]) -> Text {
     if is_given or numbers is not none {
       var line = "{meaning}: {spelling}"
       if is_given { line.add(" (yours)") }
-      if numbers is some(found) {
-        line.add(", in {listed(found.map(number => "no. {number}"))}")
-      }
+      if numbers is some(found) { line.add(", in {listed_places(found)}") }
 
       lines.push(indented(line))
     } else {

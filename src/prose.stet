@@ -21,6 +21,10 @@ pub fn listed(items: [Text]) -> Text {
   "{items[..items.size - 1].join(", ")} and {items[items.size - 1]}"
 }
 
+// Refers to places as in "no. 1 and no. 2".
+pub fn listed_places(numbers: [Int]) -> Text { listed(numbers.map(number => "no. {number}")) }
+
+expect listed_places([3]) == "no. 3" and listed_places([1, 2, 15]) == "no. 1, no. 2 and no. 15"
 expect listed(["a"]) == "a" and listed(["a", "b", "c"]) == "a, b and c"
 expect wrap("word ".repeat(16), "1. ") == "1. {"word ".repeat(14)}word\n   word"
 expect capitalize("the goat") == "The goat" and capitalize("") == ""

@@ -57,7 +57,7 @@ pub fn new_distinctions(before: [Place], after: [Place]) -> List<Text> {
       paragraphs.push(
         numbered(
           place,
-          "{record.name_before(step).written()} is also the name of {prose.listed(rivals.map(number => "no. {number}"))}, "
+          "{record.name_before(step).written()} is also the name of {prose.listed_places(rivals)}, "
             + "so this one becomes {record.steps[step].name.written()}, because {distinction.reason()}.",
         )
       )

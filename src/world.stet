@@ -5,7 +5,7 @@ import ./adoption
 import ./descriptions { Description }
 import ./happenings
 import ./island { Island, Region }
-import ./languages
+import ./languages { Language }
 import ./lineage { Lineage, Naming }
 import ./names { Name }
 import ./namesakes
@@ -138,8 +138,9 @@ pub fn World.settle(edit self, calling: Calling?, described: Description = Descr
   @settlers.push(people)
 }
 
-// A name, words and an order are drawn even if they were given, so that no draw is skipped.
-fn World.next_people(edit self, calling: Calling?, described: Description) -> People {
+// Every island's history depends on the order of these draws, and on how many each step makes. To
+// add, drop or move one would give players a different history for the same seed and commands.
+fn World.next_people(edit self, typed_calling: Calling?, described: Description) -> People {
   proved require can_keep_picks(@places, described)
   claim identical(self, World { ..old self, spent_names: @spent_names, rng: @rng })
   claim could_have_learned(result, @settlers) and result.language.coined_nothing_offensive()
@@ -149,13 +150,36 @@ fn World.next_people(edit self, calling: Calling?, described: Description) -> Pe
     if described.picks(place) { settling.settles_and_knows_name(place, result) }
   }
 
+  // The player's words may be for other meanings too, but there's nobody to learn those from.
+  meanings = @meanings()
   accent = described.accent else @accents[@settlers.size % @accents.size]
-  drawn_name = sounds.spell(languages.coin_unused(accent, 2, @spent_names, edit @rng))
-  name = described.name else capitalize(drawn_name)
-  @spent_names.add(drawn_name)
-  @spent_names.add(names.letters_of(name))
 
-  // A later wave may leave one district alone, so that the map ends up in several languages.
+  // These three are drawn even if the player has a say in them, and then overruled.
+  name = @draw_name(accent, described)
+  regions = @draw_regions(described)
+  language = draw_language(name, accent, meanings, described, edit @rng)
+
+  // A typed calling skips its draw, and so shifts every later one, even if it's the calling that
+  // would have come. Histories depend on that too.
+  calling = typed_calling else Calling.all[@rng.below(Calling.all.size)]
+  year = (@settlers.last()?.year else founding_year) + @rng.between(70, 190)
+
+  var people = People { language, accent, calling, year, regions }
+  @teach_by_chance(edit people, meanings)
+  @teach_picked_names(edit people, described)
+  people
+}
+
+fn World.draw_name(edit self, accent: Accent, described: Description) -> Text {
+  drawn = sounds.spell(languages.coin_unused(accent, 2, @spent_names, edit @rng))
+  name = described.name else capitalize(drawn)
+  @spent_names.add(drawn)
+  @spent_names.add(names.letters_of(name))
+  name
+}
+
+// A later wave may leave one district alone, so that the map ends up in several languages.
+fn World.draw_regions(edit self, described: Description) -> List<Region> {
   var regions = Region.all.list()
   if not @settlers.is_empty() and @rng.chance(0.4) {
     spared = @rng.below(regions.size)
@@ -163,27 +187,44 @@ fn World.next_people(edit self, calling: Calling?, described: Description) -> Pe
     if not has_pick { regions.remove(spared) }
   }
 
-  // The player's words may be for other meanings too, but there's nobody to learn those from.
-  meanings = @meanings()
-  var language = languages.invent(name, accent, meanings, edit @rng, described.words)
+  regions
+}
+
+fn draw_language(
+  take name: Text,
+  accent: Accent,
+  meanings: [Text],
+  described: Description,
+  edit rng: random.Rng,
+) -> Language {
+  var language = languages.invent(name, accent, meanings, edit rng, described.words)
   if described.order is some(order) { language.style = order.style() }
+  language
+}
 
-  var people = People {
-    language,
-    accent,
-    calling: calling else Calling.all[@rng.below(Calling.all.size)],
-    year: (@settlers.last()?.year else founding_year) + @rng.between(70, 190),
-    regions,
-  }
+// The people learn some of the words of each language that's spoken where they settle.
+fn World.teach_by_chance(edit self, edit people: People, meanings: [Text]) {
+  proved require every meaning in meanings { people.language.words.has(meaning) }
+  proved require could_have_learned(people, @settlers)
 
-  for local in Set.of(regions.map(region => @language_of(region))) {
-    invariant people.regions == regions and could_have_learned(people, @settlers)
+  for local in Set.of(people.regions.map(region => @language_of(region))) {
+    invariant people.regions == (old people).regions and could_have_learned(people, @settlers)
 
     people.learn(local, meanings, edit @rng)
   }
+}
+
+// The people learn every word of each picked name, which takes no draw.
+fn World.teach_picked_names(self, edit people: People, described: Description) {
+  proved require could_have_learned(people, @settlers)
+  proved require every place in @places {
+    if described.picks(place) {
+      place.can_be_picked() and people.regions.has(place.site.region)
+    }
+  }
 
   for done, place in @places {
-    invariant people.regions == regions and could_have_learned(people, @settlers)
+    invariant people.regions == (old people).regions and could_have_learned(people, @settlers)
     invariant every other in @places[..done] {
       if described.picks(other) { settling.settles_and_knows_name(other, people) }
     }
@@ -191,8 +232,6 @@ fn World.next_people(edit self, calling: Calling?, described: Description) -> Pe
     if not described.picks(place) { continue }
     people.learn_name(place.name() else panic("a picked place has a name"))
   }
-
-  people
 }
 
 pub spec fn can_keep_picks(places: [Place], described: Description) -> Bool {

@@ -106,6 +106,18 @@ test "newcomers still learn the right languages after many waves" {
   games.play(1, [], Calling.all.repeat(8), check_arrival)
 }
 
+// Players' histories depend on this, so it isn't a fault to mend.
+test "a typed calling skips its draw, even if it's the one that would have come" {
+  var drawn = World(1)
+  drawn.survey()
+  var typed = copy drawn
+  drawn.settle(none)
+  typed.settle(:traders)
+  expect drawn.settlers[0].calling == :traders
+  expect typed.settlers[0].language == drawn.settlers[0].language
+  expect drawn.settlers[0].year == 171 and typed.settlers[0].year == 77
+}
+
 test "traders understand most, then farmers, pilgrims and raiders" {
   seed = each(1, 2)
   learned = [Calling.traders, :farmers, :pilgrims, :raiders].map(

@@ -10,9 +10,11 @@ import ./vocabulary
 const max_syllables = 4
 
 // Every part of `made` is a fossil of some part of `found`.
-pub spec fn is_borrowing(made: Name, found: Name) -> Bool {
-  made.parts.size <= found.parts.size
-    and every part in made.parts { part.is_fossil and comes_from(part, found.parts) }
+pub spec fn is_borrowing(made: Name, found: Name) -> Bool { are_fossils_of(made.parts, found) }
+
+spec fn are_fossils_of(parts: [Part], found: Name) -> Bool {
+  parts.size <= found.parts.size
+    and every part in parts { part.is_fossil and comes_from(part, found.parts) }
 }
 
 spec fn comes_from(part: Part, sources: [Part]) -> Bool {
@@ -46,23 +48,61 @@ pub fn borrow(name: Name, people: People) -> Name {
   claim is_in_accent(result, people.accent)
 
   var parts = name.spoken()
-  for done, edit part in parts {
-    invariant are_said_in(parts[..done], people.accent)
+  pronounce(edit parts, people.accent)
+  wear_down(edit parts, people.accent)
+  merge_doubled_consonants(edit parts)
+  leave_out_strays(edit parts, people.accent)
+  fossilize(edit parts)
 
-    part.sounds = people.accent.clip(people.accent.adapt(part.sounds), max_syllables)
+  // This comes last, since wearing down, running together and leaving a sound out can all make a
+  // screened run.
+  screened_name(parts, people)
+}
+
+// Each part becomes the nearest thing to it that the accent can say.
+fn pronounce(edit parts: [Part], accent: Accent) {
+  for done, edit part in parts {
+    invariant are_said_in(parts[..done], accent)
+
+    part.sounds = accent.clip(accent.adapt(part.sounds), max_syllables)
   }
+}
+
+// A name that's too long loses any parts that it can spare, and then the ends of its longest ones.
+fn wear_down(edit parts: List<Part>, accent: Accent) {
+  proved require are_said_in(parts, accent)
 
   drop_spare_parts(edit parts)
   while parts.sum(syllables) > max_syllables {
-    invariant are_said_in(parts, people.accent)
+    invariant are_said_in(parts, accent)
 
     edit longest = parts.max_by(syllables) else panic("a name has parts")
-    longest.sounds = people.accent.clip(longest.sounds, syllables(longest) - 1)
+    longest.sounds = accent.clip(longest.sounds, syllables(longest) - 1)
   }
+}
 
-  // A consonant that ends one part and begins the next is said only once.
+// Each part needs a syllable. A long name loses its slighter words first, and then its middle.
+fn drop_spare_parts(edit parts: List<Part>) {
+  claim parts.size <= (old parts).size and every part in parts { (old parts).has(part) }
+
+  if parts.sum(syllables) > max_syllables and parts.any(is_weighty) { parts.retain(is_weighty) }
+  if parts.size > max_syllables {
+    parts.remove_range(max_syllables / 2, parts.size - max_syllables / 2)
+  }
+}
+
+fn is_weighty(part: Part) -> Bool {
+  vocabulary.role(part.meaning) is not some(:little | :position)
+}
+
+fn syllables(part: Part) -> Int { sounds.syllable_count(part.sounds) }
+
+// A consonant that ends one part and begins the next is said only once.
+fn merge_doubled_consonants(edit parts: [Part]) {
   for at in 1..parts.size {
-    invariant are_said_in(parts, people.accent)
+    invariant every accent: Accent {
+      if are_said_in(old parts, accent) { are_said_in(parts, accent) }
+    }
 
     if parts[at].sounds.first() is some(sound)
         and not sound.is_vowel()
@@ -70,24 +110,39 @@ pub fn borrow(name: Name, people: People) -> Name {
       parts[at - 1].sounds.pop()
     }
   }
+}
 
-  // The last sound of a part meets the first of the next.
+// This works from the end, since the last sound of a part meets what's left of the next.
+fn leave_out_strays(edit parts: [Part], accent: Accent) {
+  proved require are_said_in(parts, accent)
+
   for at in reverse 0..parts.size {
-    invariant are_said_in(parts, people.accent) and have_no_strays(parts[at..], people.accent)
+    invariant are_said_in(parts, accent) and have_no_strays(parts[at..], accent)
 
     next = parts.get(at + 1)?.sounds.first()
-    parts[at].sounds = people.accent.without_strays(parts[at].sounds, next)
+    parts[at].sounds = accent.without_strays(parts[at].sounds, next)
   }
+}
 
+// Each part is spelled as it's now said, and nobody knows any more what it meant.
+fn fossilize(edit parts: [Part]) {
   for edit part in parts {
-    invariant are_said_in(parts, people.accent) and have_no_strays(parts, people.accent)
+    invariant every at, now in parts { now.sounds == (old parts)[at].sounds }
 
     part.spelling = sounds.spell(part.sounds)
     part.is_fossil = true
   }
+}
 
-  // This comes last, since wearing down, running together and leaving a sound out can all make a
-  // screened run. A changed vowel never makes another, so it ends.
+// Joins the parts into a name, changing a vowel of each screened run. A changed vowel never makes
+// another run, so it ends.
+fn screened_name(take parts: List<Part>, people: People) -> Name {
+  proved require are_said_in(parts, people.accent) and have_no_strays(parts, people.accent)
+  claim not screen.is_offensive(result.letters()) and is_in_accent(result, people.accent)
+  claim every found: Name {
+    if are_fossils_of(old parts, found) { is_borrowing(result, found) }
+  }
+
   loop {
     invariant are_said_in(parts, people.accent) and have_no_strays(parts, people.accent)
 
@@ -130,22 +185,6 @@ fn change_vowel(edit parts: [Part], letter: Int) {
 // The sounds are as they were, but for some that have become a or i.
 spec fn differ_only_by_a_or_i(now: [Sound], was: [Sound]) -> Bool {
   now.size == was.size and every at, sound in now { sound == was[at] or sound is :a | :i }
-}
-
-fn syllables(part: Part) -> Int { sounds.syllable_count(part.sounds) }
-
-// Each part needs a syllable. A long name loses its slighter words first, and then its middle.
-fn drop_spare_parts(edit parts: List<Part>) {
-  claim parts.size <= (old parts).size and every part in parts { (old parts).has(part) }
-
-  if parts.sum(syllables) > max_syllables and parts.any(is_weighty) { parts.retain(is_weighty) }
-  if parts.size > max_syllables {
-    parts.remove_range(max_syllables / 2, parts.size - max_syllables / 2)
-  }
-}
-
-fn is_weighty(part: Part) -> Bool {
-  vocabulary.role(part.meaning) is not some(:little | :position)
 }
 
 pub fn is_fully_understood(name: Name, people: People) -> Bool {

@@ -89,7 +89,8 @@ pub fn Accent.written(self) -> Text {
   items.join(" ")
 }
 
-pub fn Accent.coin(self, syllables: Int, edit rng: random.Rng) -> List<Sound> {
+// This is inline because most of inventing a language is spent in the loop that calls it.
+pub inline fn Accent.coin(self, syllables: Int, edit rng: random.Rng) -> List<Sound> {
   claim @has_all(result) and @has_no_strays(result, none)
 
   var word = List<Sound>()

@@ -61,8 +61,7 @@ pub fn english() -> Language {
   Language { name: names.english_name, style: Style {}, words: Map() }
 }
 
-// A word is coined for every one of the `meanings`, even if a `given` one takes its place, so
-// that the others come out as they would have, unless one of them was given for another meaning.
+// Makes a language that has the `given` words, and a word for each of the `meanings`.
 pub fn invent(
   take name: Text,
   accent: Accent,
@@ -74,63 +73,76 @@ pub fn invent(
   claim result.name == old name and are_made_of(result.words, given, accent)
   claim every meaning in meanings { result.words.has(meaning) }
 
-  var words = Map<Text, Word>(), spellings = Set<Text>()
-  for meaning, spelling in given.spellings {
-    invariant every key, word in words {
-      word is :given(theirs)
-        and given.spellings.get(key) == theirs
-        and spellings.has(word.letters())
-    }
-
-    invariant every key, _ in given.spellings { _rest.has(key) or words.has(key) }
-
-    spellings.add(names.letters_of(spelling))
-    words[meaning] = :given(spelling)
-  }
-
+  var words = given_words(given), coined_letters = Set<Text>()
   for meaning in meanings {
     invariant have_no_homonyms(words) and are_made_of(words, given, accent)
-    invariant every _, word in words { spellings.has(word.letters()) }
-
-    // The player's word for this meaning is no clash, so it's free while this one is coined.
-    own = given.spellings.get(meaning).map(spelling => names.letters_of(spelling))
-    if own is some(letters) { spellings.swap_remove(letters) }
-
-    is_everyday = vocabulary.role(meaning) is some(:feature | :position | :little)
-    word = coin_unused(
-      accent,
-      if rng.chance(if is_everyday { 0.7 } else { 0.3 }) { 1 } else { 2 },
-      spellings,
-      edit rng,
-    )
-    prove not spellings.has(Word.coined(word).letters())
-    prove if own is none {
-      every _, other in words { other.letters() != Word.coined(word).letters() }
+    invariant every key, word in words {
+      given.spellings.has(key) or coined_letters.has(word.letters())
     }
 
-    spellings.add(sounds.spell(word))
-    if own is some(letters) { spellings.add(letters) } else { words[meaning] = :coined(word) }
+    // A word is coined even if the player's takes its place, so that the others come out as they
+    // would have, unless one of them was given for another meaning.
+    word = coin_for(meaning, accent, coined_letters, given, edit rng)
+    prove every key, other in words {
+      key == meaning or other.letters() != Word.coined(word).letters()
+    }
+
+    coined_letters.add(sounds.spell(word))
+    if not given.spellings.has(meaning) { words[meaning] = :coined(word) }
   }
 
   style = Style { is_head_first: rng.chance(0.4), is_hyphenated: rng.chance(0.3) }
   Language { name, style, words }
 }
 
+fn given_words(given: Lexicon) -> Map<Text, Word> {
+  var words = Map<Text, Word>()
+  for meaning, spelling in given.spellings {
+    invariant every key, word in words {
+      word is :given(theirs) and given.spellings.get(key) == theirs
+    }
+
+    invariant every key, _ in given.spellings { _rest.has(key) or words.has(key) }
+
+    words[meaning] = :given(spelling)
+  }
+
+  words
+}
+
+// Coins a word that no other meaning has. The player's word for this same meaning is no clash.
+fn coin_for(
+  meaning: Str,
+  accent: Accent,
+  coined_letters: Set<Text>,
+  given: Lexicon,
+  edit rng: random.Rng,
+) -> List<Sound> {
+  is_everyday = vocabulary.role(meaning) is some(:feature | :position | :little)
+  syllables = if rng.chance(if is_everyday { 0.7 } else { 0.3 }) { 1 } else { 2 }
+  coin_unused(
+    accent,
+    syllables,
+    letters => coined_letters.has(letters) or given.is_for_another(letters, meaning),
+    edit rng,
+  )
+}
+
 // Words grow longer as the short ones run out, so there's always one to be had.
 pub fn coin_unused(
   accent: Accent,
   syllables: Int,
-  used: Set<Text>,
+  is_used: fn(Str) -> Bool,
   edit rng: random.Rng,
 ) -> List<Sound> {
-  claim not is_offensive(sounds.spell(result)) and not used.has(sounds.spell(result))
+  claim not is_offensive(sounds.spell(result)) and not is_used(sounds.spell(result))
   claim accent.has_all(result) and accent.has_no_strays(result, none)
 
   var tries = 0
   loop {
     word = accent.coin(syllables + tries / 4, edit rng)
-    spelling = sounds.spell(word)
-    if word.size > 1 and not used.has(spelling) and not is_offensive(spelling) { return word }
+    letters = sounds.spell(word)
+    if word.size > 1 and not is_used(letters) and not is_offensive(letters) { return word }
     tries += 1
   }
 }

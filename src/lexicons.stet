@@ -15,6 +15,14 @@ pub type Lexicon {
 
 pub fn Lexicon.new() -> Lexicon { Lexicon {} }
 
+// A word with these letters has been given, and not for this meaning.
+pub fn Lexicon.is_for_another(self, letters: Str, meaning: Str) -> Bool {
+  claim result
+    == any other, spelling in @spellings { other != meaning and letters_of(spelling) == letters }
+
+  @meanings.get(letters) is some(other) and other != meaning
+}
+
 // The word has been given already, with this spelling, for this other meaning.
 pub data Clash { meaning: Text, spelling: Text }
 

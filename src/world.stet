@@ -171,7 +171,8 @@ fn World.next_people(edit self, typed_calling: Calling?, described: Description)
 }
 
 fn World.draw_name(edit self, accent: Accent, described: Description) -> Text {
-  drawn = sounds.spell(languages.coin_unused(accent, 2, @spent_names, edit @rng))
+  word = languages.coin_unused(accent, 2, letters => @spent_names.has(letters), edit @rng)
+  drawn = sounds.spell(word)
   name = described.name else capitalize(drawn)
   @spent_names.add(drawn)
   @spent_names.add(names.letters_of(name))

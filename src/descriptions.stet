@@ -9,7 +9,8 @@ pub data Description {
   words: Lexicon = Lexicon(),
   accent: Accent? = none,
   order: Order? = none,
-  // The numbers of the places whose names they are to translate.
+  // The numbers of the places whose names they are to translate. In this code, to "pick" always
+  // means that, and a suggested name is "taken".
   picked: Set<Int> = Set(),
 }
 

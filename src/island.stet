@@ -84,7 +84,7 @@ pub fn dredge(edit rng: random.Rng) -> Island {
         kind,
         ground: grounds[slot],
         column,
-        row: pick_row(kind, island.shores[column], edit rng),
+        row: draw_row(kind, island.shores[column], edit rng),
         feet_high: rng.between(kind.lowest, kind.highest),
         paces_across: rng.between(3, 40) * 10,
       })
@@ -130,7 +130,7 @@ fn coastline(edit rng: random.Rng) -> List<Shore> {
   shores
 }
 
-fn pick_row(kind: Kind, shore: Shore, edit rng: random.Rng) -> Int {
+fn draw_row(kind: Kind, shore: Shore, edit rng: random.Rng) -> Int {
   rows_inland = match kind {
     :point => -1
     :landing => 0

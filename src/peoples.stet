@@ -33,7 +33,7 @@ pub fn People.is_called(self, name: Str) -> Bool {
   names.letters_of(@language.name) == names.letters_of(name)
 }
 
-// Picks up a language's words for some of these meanings. They never learn a word that they have no
+// Learns a language's words for some of these meanings. They never learn a word that they have no
 // word of their own for.
 pub fn People.learn(edit self, foreign: Str, meanings: [Text], edit rng: random.Rng) {
   proved require every meaning in meanings { @language.words.has(meaning) }
@@ -48,7 +48,7 @@ pub fn People.learn(edit self, foreign: Str, meanings: [Text], edit rng: random.
   }
 }
 
-// Picks up every word of a name, with nothing left to chance.
+// Learns every word of a name, with nothing left to chance.
 pub fn People.learn_name(edit self, name: Name) {
   require every part in name.parts { @language.words.has(part.meaning) }
   claim identical(self, People { ..old self, learned: @learned })

@@ -93,7 +93,7 @@ fn Session.obey(edit self, verb: Str, operand: Str) -> Text {
     :word => @give_word(operand)
     :sounds => @give_sounds(operand)
     :order => @give_order(operand)
-    :translate => @pick(operand)
+    :translate => @pick_for_translation(operand)
     :guide => @tour(operand)
     :gazetteer => @chosen(operand).map(place => gazetteer.entry(@history, place)).join("\n\n")
     :glossary => glossary.page(@chosen_wave(operand), @history.places)
@@ -172,7 +172,7 @@ fn Session.name_here(edit self, typed: Str) -> Text {
   paragraphs.join("\n\n")
 }
 
-// A suggestion is picked by its letter, as a word by itself, which that suggestion may follow.
+// A suggestion is taken by its letter, as a word by itself, which that suggestion may follow.
 // Anything else is the player's own.
 fn name_meant(place: Place, typed: Str) -> Name {
   own = names.parse(typed)
@@ -267,7 +267,7 @@ fn Session.give_order(edit self, operand: Str) -> Text {
   "The next wave will write {order.example}."
 }
 
-fn Session.pick(edit self, operand: Str) -> Text {
+fn Session.pick_for_translation(edit self, operand: Str) -> Text {
   claim succeeds
     == (not operand.is_empty()
       and (any place in @history.places { is_meant(place, operand) })
@@ -287,7 +287,7 @@ fn Session.pick(edit self, operand: Str) -> Text {
 
   meant = @chosen(operand)
   if meant.first_where(place => not place.can_be_picked()) is some(place) {
-    fail refusal(why_not_picked(place))
+    fail refusal(why_untranslatable(place))
   }
 
   for done, place in meant {
@@ -306,7 +306,7 @@ fn Session.pick(edit self, operand: Str) -> Text {
   lines.join("\n")
 }
 
-fn why_not_picked(place: Place) -> Text {
+fn why_untranslatable(place: Place) -> Text {
   name = place.name() else return "That place has no name yet."
   why = if name.parts.first_where(part => part.is_personal() and not part.is_fossil) is some(part) {
     "{capitalize(part.spelling)} is taken for somebody's name"

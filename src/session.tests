@@ -88,7 +88,7 @@ test "the player is told of each namesake that a naming makes, once" {
   expect game.answer("name Haven").starts_with("You write it on the map: Haven.\n\n4. ")
 }
 
-test "a suggestion's letter still picks it with a full stop after it" {
+test "a suggestion's letter still takes it with a full stop after it" {
   var game = Session.new(7)
   expect game.answer("name b.").starts_with("You write it on the map: Bottle Landing.")
 }
@@ -133,7 +133,7 @@ fn typed_loosely(words: Str, edit rng: random.Rng) -> Text {
   typed
 }
 
-test "a letter and then a suggestion pick it just when it's that one's letter, as a word" (
+test "a letter and then a suggestion take it just when it's that one's letter, as a word" (
   seed: Int,
 ) {
   var game = Session.new(seed), rng = random.new(seed)

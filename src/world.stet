@@ -88,8 +88,8 @@ pub fn World.survey(edit self) {
   for at in 0..@places.size {
     if @places[at].lineage is not none { continue }
     ideas = @places[at].ideas()
-    pick = @rng.below(ideas.size)
-    @name_place(at, ideas[pick])
+    drawn = @rng.below(ideas.size)
+    @name_place(at, ideas[drawn])
   }
 }
 

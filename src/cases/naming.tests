@@ -4,7 +4,7 @@ import ../transcripts { check_transcript }
 
 with scenarios
 
-test "a suggestion's letter picks it only as a word by itself, before that same suggestion" {
+test "a suggestion's letter takes it only as a word by itself, before that same suggestion" {
   check_transcript(155, """
     > name Cold Whale Point
     You write it on the map: Cold Whale Point.

@@ -1,4 +1,7 @@
-// Turns each line that the player types into a reply. It uses no ports.
+// Turns each line that the player types into a reply. It uses no ports. This file finds the command
+// and the places that it means, and the parts in session/ carry it out.
+part session/naming, session/settle, session/describing, session/picking, session/looking
+
 import ./accents
 import ./chart
 import ./descriptions { Description }
@@ -95,11 +98,11 @@ fn Session.obey(edit self, verb: Str, operand: Str) -> Text {
     :order => @give_order(operand)
     :translate => @pick_for_translation(operand)
     :guide => @tour(operand)
-    :gazetteer => @chosen(operand).map(place => gazetteer.entry(@history, place)).join("\n\n")
-    :glossary => glossary.page(@chosen_wave(operand), @history.places)
+    :gazetteer => @show_gazetteer(operand)
+    :glossary => @show_glossary(operand)
     :walk => @walk(operand)
     :look => @look()
-    :map => "{chart.draw(@history.land)}\n\n{reports.roll(@history)}"
+    :map => @show_map()
     :help => help()
     :quit => {
       @has_quit = true
@@ -130,198 +133,4 @@ fn is_meant(place: Place, operand: Str) -> Bool {
   if operand.to_int() is some(number) { return place.site.number == number }
   name = names.parse(operand) catch _ { return false }
   place.is_called(name)
-}
-
-// Returns the wave that the player means, which is the latest if the operand is empty.
-fn Session.chosen_wave(self, operand: Str) -> People {
-  if operand.is_empty() {
-    return @history.settlers.last() else fail refusal("Nobody has settled yet.")
-  }
-
-  name = names.parse_word(operand) else fail refusal(no_such_people)
-  @history.settlers.first_where(people => people.is_called(name)) else fail refusal(no_such_people)
-}
-
-const no_such_people = "No such people have come."
-
-fn Session.walk(edit self, operand: Str) -> Text {
-  @here = if operand.is_empty() {
-    (@here + 1) % @history.places.size
-  } else {
-    @chosen(operand)[0].site.number - 1
-  }
-
-  @look()
-}
-
-fn Session.look(self) -> Text { reports.scene(@history.places[@here]) }
-
-fn Session.name_here(edit self, typed: Str) -> Text {
-  claim if fails { identical(self, old self) }
-
-  place = @history.places[@here]
-  if place.lineage is not none {
-    fail refusal("This is already {place.title()}, and a place is named only once.")
-  }
-
-  name = name_meant(place, typed) catch problem { fail refusal(problem.reason) }
-  before = @history.places
-  @history.name_place(@here, name)
-  written = wrap("You write it on the map: {name.written()}.")
-  paragraphs = [written] + reports.new_distinctions(before, @history.places) + [@move_on()]
-  paragraphs.join("\n\n")
-}
-
-// A suggestion is taken by its letter, as a word by itself, which that suggestion may follow.
-// Anything else is the player's own.
-fn name_meant(place: Place, typed: Str) -> Name {
-  own = names.parse(typed)
-  for at, idea in place.ideas() {
-    letter = reports.idea_letters[at]
-    if names.letters_of(own.parts[0].spelling) != letter { continue }
-    if own.parts.size == 1 or own.letters() == letter + idea.letters() { return idea }
-  }
-
-  own
-}
-
-// Walks to the next place that needs a name, if there is one.
-fn Session.move_on(edit self) -> Text {
-  if @history.unnamed_count() == 0 { return all_named }
-  while @history.places[@here].lineage is not none { @here = (@here + 1) % @history.places.size }
-  @look()
-}
-
-fn Session.survey(edit self) -> Text {
-  if @history.unnamed_count() == 0 { fail refusal("There's nothing left to name.") }
-  @history.survey()
-  ["The crew fan out with pencils.", reports.roll(@history), all_named].join("\n\n")
-}
-
-const all_named = "Every place has its name. Type settle to see who comes next."
-
-fn calling_hint() -> Text {
-  "The callings are {prose.listed(Calling.all.map(calling => calling.name))}."
-}
-
-fn Session.settle(edit self, operand: Str) -> Text {
-  // This wave keeps every promise, and the one after is bound by none.
-  claim if succeeds {
-    @next_wave.picked.is_empty() and every at, place in old @history.places {
-      if (old @next_wave).picks(place) {
-        @history.settlers.last() is some(newcomers)
-          and world.was_translated_and_at_most_told_apart(@history.places[at], place, newcomers)
-      }
-    }
-  }
-
-  calling = Calling.from_name(operand.lower_ascii())
-  if calling is none and not operand.is_empty() { fail refusal(calling_hint()) }
-
-  unnamed = @history.unnamed_count()
-  if unnamed > 0 {
-    fail refusal(
-      "Nobody will come while the map has {unnamed.with_noun("blank", "blanks")} on it. Go on naming, or type survey."
-    )
-  }
-
-  // allow(slow-guard): it only counts the 15 places.
-  @history.settle(calling, @next_wave)
-  @next_wave = Description {}
-  "{reports.latest_wave(@history)}\n\nType settle for another wave, or guide to visit centuries later."
-}
-
-fn Session.name_people(edit self, operand: Str) -> Text {
-  typed = names.parse_word(operand)
-    else fail refusal("Type people and a name of one word, as in people Sindar.")
-  name = capitalize(typed)
-  if @history.is_taken(name) { fail refusal("That name is taken.") }
-  @next_wave.name = name
-  wrap("The next wave will be the {name}.")
-}
-
-fn Session.give_word(edit self, operand: Str) -> Text {
-  (meaning, spelling) = descriptions.parse_entry(operand)
-    else fail refusal("Type word, one English word and theirs for it, as in word hill amon.")
-  @next_wave.words.give(meaning, spelling) catch clash {
-    fail refusal("They already say {clash.spelling} for '{clash.meaning}'.")
-  }
-
-  wrap("The next wave will say {spelling} for '{meaning}'.")
-}
-
-fn Session.give_sounds(edit self, operand: Str) -> Text {
-  accent = accents.parse(operand) else fail refusal(
-    "Give at least two vowels, and five consonants that begin a syllable. A sound is ch, kh, ng, "
-      + "sh, th or any letter but c, q and x. Put a hyphen before a consonant that ends a "
-      + "syllable, as in -n."
-  )
-  @next_wave.accent = accent
-  wrap("The next wave will have the sounds {accent.written()}.")
-}
-
-fn Session.give_order(edit self, operand: Str) -> Text {
-  order = descriptions.parse_order(operand)
-    else fail refusal("Type order goat hill, order hill goat, order goat-hill or order hill-goat.")
-  @next_wave.order = order
-  "The next wave will write {order.example}."
-}
-
-fn Session.pick_for_translation(edit self, operand: Str) -> Text {
-  claim succeeds
-    == (not operand.is_empty()
-      and (any place in @history.places { is_meant(place, operand) })
-      and every place in @history.places {
-        if is_meant(place, operand) { place.can_be_picked() }
-      })
-
-  claim if succeeds {
-    every place in @history.places {
-      @next_wave.picks(place) == ((old @next_wave).picks(place) or is_meant(place, operand))
-    }
-  }
-
-  if operand.is_empty() {
-    fail refusal("Type translate and a place, as in translate 3.")
-  }
-
-  meant = @chosen(operand)
-  if meant.first_where(place => not place.can_be_picked()) is some(place) {
-    fail refusal(why_untranslatable(place))
-  }
-
-  for done, place in meant {
-    invariant every number: Int {
-      @next_wave.picked.has(number)
-        == ((old @next_wave).picked.has(number)
-          or any other in meant[..done] { other.site.number == number })
-    }
-
-    @next_wave.picked.add(place.site.number)
-  }
-
-  lines = meant.map(
-    place => wrap("The next wave will translate no. {place.site.number}, {place.title()}.")
-  )
-  lines.join("\n")
-}
-
-fn why_untranslatable(place: Place) -> Text {
-  name = place.name() else return "That place has no name yet."
-  why = if name.parts.first_where(part => part.is_personal() and not part.is_fossil) is some(part) {
-    "{capitalize(part.spelling)} is taken for somebody's name"
-  } else {
-    "it has a borrowed sound that the locals can't explain"
-  }
-
-  "Nobody can translate no. {place.site.number}, {name.written()}, because {why}."
-}
-
-fn Session.tour(self, operand: Str) -> Text {
-  if @history.settlers.is_empty() {
-    fail refusal("There are no legends yet, since everyone remembers. Type settle first.")
-  }
-
-  legends = @chosen(operand).map(place => guide.entry(@history, place)).join("\n\n")
-  "{guide.greeting(@history)}\n\n{legends}\n\nFor the truth, type gazetteer."
 }

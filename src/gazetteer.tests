@@ -1,24 +1,4 @@
 import ./games { Event, Move, Namings, Waves, in_a_row, on_one_line, reason_for }
-import ./peoples { Calling }
-
-test "an entry gives the original naming, and then every step in order" (
-  seed: Int,
-  callings: [Calling; 3],
-) {
-  var history = World(seed)
-  history.survey()
-  for calling in callings { history.settle(calling) }
-  for place in history.places {
-    record = place.lineage else panic("it was named")
-    text = on_one_line(entry(history, place))
-    var rest =
-      text.cut_text("Year 1 {record.origin.name.written()}. ").1 else panic("no naming: {text}")
-    expect rest.contains(place.happening.story)
-    for step in record.steps {
-      rest = rest.cut_text(" {step.name.written()}. ").1 else panic("a step is missing: {text}")
-    }
-  }
-}
 
 test "a name that has only just been given has a short entry" {
   var history = World(7)

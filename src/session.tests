@@ -88,11 +88,6 @@ test "the player is told of each namesake that a naming makes, once" {
   expect game.answer("name Haven").starts_with("You write it on the map: Haven.\n\n4. ")
 }
 
-test "a suggestion's letter still takes it with a full stop after it" {
-  var game = Session.new(7)
-  expect game.answer("name b.").starts_with("You write it on the map: Bottle Landing.")
-}
-
 // What the first place is called after this command, and "(no name yet)" if it was refused.
 fn title_after(line: Str) -> Text {
   var game = Session.new(7)
@@ -112,7 +107,8 @@ test "no mark beside a suggestion's letter makes it a name of its own" {
   }
 }
 
-expect title_after(each("name b)", "name (b)", "name b) Bottle Landing")) == "Bottle Landing"
+expect title_after(each("name b.", "name b)", "name (b)", "name b) Bottle Landing"))
+  == "Bottle Landing"
 
 test "a suggestion that's copied almost exactly doesn't keep its letter" {
   var game = Session.new(1)
@@ -195,7 +191,11 @@ test "capitals and apostrophes don't make a taken name free, and a refusal chang
   expect game.answer("settle").contains(" The Uti come as ")
 }
 
-test "a word for a meaning that isn't on the island changes nothing but the glossary" (seed: Int) {
+// A common word such as wolf wouldn't do, even where no name has it, since one may be misheard as
+// it.
+test "a word for a meaning that they'd have had no word for changes nothing but the glossary" (
+  seed: Int,
+) {
   var plain = Session.new(seed), given = Session.new(seed)
   _ = given.answer("word zeppelin awyrlong")
   for line in ["survey", "settle", "settle", "gazetteer", "guide", "glossary"] {

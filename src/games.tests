@@ -103,6 +103,13 @@ pub fn any_picks(history: World, edit rng: random.Rng) -> Set<Int> {
   picked
 }
 
+// An island whose places the crew have named, ready for its first wave.
+pub fn surveyed(seed: Int) -> World {
+  var history = World(seed)
+  history.survey()
+  history
+}
+
 // One naming, survey or wave. `people` is none unless it was a wave.
 pub data Move {
   before: World,

@@ -60,9 +60,8 @@ test "a place is listed once, however often its name has the word" {
 }
 
 test "there are no other words if the player gave them all" {
-  var history = World(7), described = Description {}
+  var history = games.surveyed(7), described = Description {}
   for meaning, _ in vocabulary.roles { described.words.give(meaning, "{meaning}o") }
-  history.survey()
   history.settle(none, described)
   printed = page(history.settlers[0], history.places)
   expect printed.count("(yours)") == vocabulary.roles.size

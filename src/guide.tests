@@ -35,8 +35,7 @@ expect told("owl", "Landin")
 expect tales.all.all(tale => tale.plot.count("HERO") == 1 and tale.plot.count("THING") == 1)
 
 test "the guide can't tell what a fossil once meant" (seed: Int, waves: [Bool; 3]) {
-  var history = World(seed)
-  history.survey()
+  var history = games.surveyed(seed)
   for is_raid in waves {
     history.settle(if is_raid { :raiders } else { none })
   }

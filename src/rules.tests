@@ -366,8 +366,7 @@ test "a people spell only the sounds that they were given, however often two of 
   seed: Int,
   is_first: Bool,
 ) {
-  var history = World(seed), rng = random.new(seed)
-  history.survey()
+  var history = games.surveyed(seed), rng = random.new(seed)
   if not is_first { history.settle(none) }
   before = history
   described = Description { accent: games.crowded_accent(edit rng) }

@@ -1,6 +1,17 @@
 import random
 import ./games { Namings, Number, on_one_line }
 
+// Types each line, without looking at the replies.
+fn Session.type_lines(edit self, lines: [Str]) {
+  for line in lines { _ = @answer(line) }
+}
+
+fn session_after(seed: Int, lines: [Str]) -> Session {
+  var game = Session.new(seed)
+  game.type_lines(lines)
+  game
+}
+
 test "walking goes round the island, or straight to a place" {
   var game = Session.new(7)
   expect game.answer("look").starts_with("1.  A landing in the West End")
@@ -17,8 +28,7 @@ test "there's no walking off the map" {
 }
 
 test "naming a place moves on to the next one that needs a name" {
-  var game = Session.new(7)
-  _ = game.answer("walk 2")
+  var game = session_after(7, ["walk 2"])
   expect game.answer("name C").starts_with("You write it on the map: Brave Crab Landing.\n\n3. ")
   _ = game.answer("walk 1")
   expect game.answer("name port mabel").starts_with("You write it on the map: Port Mabel.\n\n3. ")
@@ -26,9 +36,7 @@ test "naming a place moves on to the next one that needs a name" {
 }
 
 test "a place is named only once, even by the crew" {
-  var game = Session.new(7)
-  _ = game.answer("name Port Mabel")
-  _ = game.answer("walk 1")
+  var game = session_after(7, ["name Port Mabel", "walk 1"])
   expect game.answer("name Port Ethel").starts_with("This is already Port Mabel")
   expect game.answer("survey").contains("Port Mabel")
   expect game.history.unnamed_count() == 0
@@ -52,8 +60,7 @@ test "settlers wait for the map to be finished, and come as they're asked to" {
 }
 
 test "a place can be looked up by its number or by its present name" {
-  var game = Session.new(7)
-  for line in ["survey", "settle", "settle"] { _ = game.answer(line) }
+  var game = session_after(7, ["survey", "settle", "settle"])
   everything = game.answer("gazetteer")
   for place in game.history.places.list() {
     entry = game.answer("gazetteer {place.site.number}")
@@ -63,8 +70,7 @@ test "a place can be looked up by its number or by its present name" {
 }
 
 test "there's no guide until settlers have come" {
-  var game = Session.new(7)
-  _ = game.answer("survey")
+  var game = session_after(7, ["survey"])
   expect game.answer("guide").starts_with("There are no legends yet")
   _ = game.answer("settle")
   tour = game.answer("guide")
@@ -72,8 +78,7 @@ test "there's no guide until settlers have come" {
 }
 
 test "the player is told of each namesake that a naming makes, once" {
-  var game = Session.new(7)
-  _ = game.answer("name Haven")
+  var game = session_after(7, ["name Haven"])
   expect game.answer("name haven").starts_with("""
     You write it on the map: Haven.
 
@@ -89,11 +94,7 @@ test "the player is told of each namesake that a naming makes, once" {
 }
 
 // What the first place is called after this command, and "(no name yet)" if it was refused.
-fn title_after(line: Str) -> Text {
-  var game = Session.new(7)
-  _ = game.answer(line)
-  game.history.places[0].title()
-}
+fn title_after(line: Str) -> Text { session_after(7, [line]).history.places[0].title() }
 
 test "no mark beside a suggestion's letter makes it a name of its own" {
   (letter, suggestion) =
@@ -156,7 +157,7 @@ test "a name that only begins with a suggestion's letter is the player's own" {
 test "a wave's glossary can be asked for by its name, read as a place's name is" {
   var game = Session.new(3)
   expect game.answer("glossary Uti") == "No such people have come."
-  for line in ["survey", "settle", "settle"] { _ = game.answer(line) }
+  game.type_lines(["survey", "settle", "settle"])
   expect game.answer("glossary").starts_with("The Keje came as farmers in year 179.\n")
   expect game.answer("glossary {each("Uti", "UTI", "u'ti", "Ütí.")}")
     .starts_with("The Uti came as pilgrims in year 94.\n")
@@ -182,11 +183,7 @@ test "people alone changes only what the wave is called" (seed: Int, is_second: 
 }
 
 test "capitals and apostrophes don't make a taken name free, and a refusal changes nothing" {
-  var game = Session.new(3)
-  for line in ["people Q'ara", "survey", "settle", "settle", "people 'uti'"] {
-    _ = game.answer(line)
-  }
-
+  var game = session_after(3, ["people Q'ara", "survey", "settle", "settle", "people 'uti'"])
   expect game.answer("people {each("qara", "QAR'A", "Kéje", "Eng'lish")}") == "That name is taken."
   expect game.answer("settle").contains(" The Uti come as ")
 }
@@ -196,8 +193,7 @@ test "capitals and apostrophes don't make a taken name free, and a refusal chang
 test "a word for a meaning that they'd have had no word for changes nothing but the glossary" (
   seed: Int,
 ) {
-  var plain = Session.new(seed), given = Session.new(seed)
-  _ = given.answer("word zeppelin awyrlong")
+  var plain = Session.new(seed), given = session_after(seed, ["word zeppelin awyrlong"])
   for line in ["survey", "settle", "settle", "gazetteer", "guide", "glossary"] {
     expect given.answer(line) == plain.answer(line)
   }
@@ -206,11 +202,8 @@ test "a word for a meaning that they'd have had no word for changes nothing but 
 }
 
 test "a description outlasts a settle that's refused, and is all used up by one that isn't" {
-  var game = Session.new(7)
-  for line in ["people Sindar", "word hill amon", "sounds l m n r s a i", "order hill goat"] {
-    _ = game.answer(line)
-  }
-
+  var game =
+    session_after(7, ["people Sindar", "word hill amon", "sounds l m n r s a i", "order hill goat"])
   described = game.next_wave
   for line in [
     "settle", "survey", "settle tourists", "people", "word creek amon", "sounds", "order",
@@ -238,8 +231,7 @@ test "help lists the commands that describe a wave, and the glossary" {
 }
 
 test "a name with a borrowed part can't be picked, even if the rest is understood" {
-  var game = Session.new(6)
-  for line in ["survey", "settle pilgrims"] { _ = game.answer(line) }
+  var game = session_after(6, ["survey", "settle pilgrims"])
   (number, title) = each((10, "Gurboin"), (13, "Mo Chishir"), (5, "Zo Zer Lano"))
   reply = on_one_line(game.answer("translate {number}"))
   expect reply
@@ -249,8 +241,7 @@ test "a name with a borrowed part can't be picked, even if the rest is understoo
 }
 
 test "somebody's name can't be picked, and then nor is any other place that was meant" {
-  var game = Session.new(6)
-  for line in ["name Mabels Hill", "walk 6", "name mabel’s hill"] { _ = game.answer(line) }
+  var game = session_after(6, ["name Mabels Hill", "walk 6", "name mabel’s hill"])
   expect on_one_line(game.answer("translate {each("6", "Mabels Hill", "Mabel's Hill")}"))
     == "Nobody can translate no. 6, Mabel's Hill, because Mabel's is taken for somebody's name."
   expect game.next_wave == Description {}
@@ -258,11 +249,8 @@ test "somebody's name can't be picked, and then nor is any other place that was 
 }
 
 test "an apostrophe in a word that the player gave doesn't make it somebody's name" {
-  var game = Session.new(6)
-  for line in ["name Goat", "word goat ka'el", "survey", "translate 1", "settle raiders"] {
-    _ = game.answer(line)
-  }
-
+  var game =
+    session_after(6, ["name Goat", "word goat ka'el", "survey", "translate 1", "settle raiders"])
   expect game.answer("translate kael") == "The next wave will translate no. 1, Ka'el."
   _ = game.answer("word goat gafr")
   expect game.answer("settle raiders").contains("Ka'el > Gafr (translated: 'goat')")
@@ -321,7 +309,7 @@ test "every promise is kept by the next wave, however the name changes before th
 ) {
   var game = Session.new(seed), promised = List<Int>()
   for (number, typed) in namings {
-    for line in ["walk {number}", "name {typed.text}"] { _ = game.answer(line) }
+    game.type_lines(["walk {number}", "name {typed.text}"])
     if game.try_pick(number) { promised.push(number) }
   }
 

@@ -47,8 +47,7 @@ test "settlers make namesakes of their own, and tell them apart in their own wor
   // It happens in about one wave in eight, so this takes many islands.
   var distinguished = 0
   for seed in 0..100 {
-    var history = World(seed)
-    history.survey()
+    var history = games.surveyed(seed)
     history.settle(none)
     for place in history.places {
       record = place.lineage else panic("it was named")
@@ -108,8 +107,7 @@ test "newcomers still learn the right languages after many waves" {
 
 // Players' histories depend on this, so it isn't a fault to mend.
 test "a typed calling skips its draw, even if it's the one that would have come" {
-  var drawn = World(1)
-  drawn.survey()
+  var drawn = games.surveyed(1)
   var typed = copy drawn
   drawn.settle(none)
   typed.settle(:traders)
@@ -130,8 +128,7 @@ test "traders understand most, then farmers, pilgrims and raiders" {
 test "a wave never takes an earlier one's name, even with the same accent and the same dice" (
   seed: Int,
 ) {
-  var history = World(seed)
-  history.survey()
+  var history = games.surveyed(seed)
   history.accents.truncate(1)
   dice = history.rng
   history.settle(none)
@@ -173,8 +170,7 @@ test "settlers only mistake or add to what they don't understand" (
 test "settlers choose that way in the sample games too" { games.play_samples(check_choices) }
 
 test "a wave never draws the name that the player gave an earlier one, however it was typed" {
-  var history = World(3)
-  history.survey()
+  var history = games.surveyed(3)
   history.settle(none, Description { name: each("Keje", "KEJE", "Ke'je") })
   history.settle(none)  // These would have been the Keje.
   expect history.settlers[1].language.name.lower_ascii() != "keje"
@@ -182,8 +178,7 @@ test "a wave never draws the name that the player gave an earlier one, however i
 
 test "naming a wave doesn't free its drawn name for a later one" (seed: Int) {
   later_waves = [Description {}, Description { name: "Sindar" }].map(first => {
-    var history = World(seed)
-    history.survey()
+    var history = games.surveyed(seed)
     history.accents.truncate(1)
     dice = history.rng
     history.settle(none, first)
@@ -199,8 +194,7 @@ test "an order takes the place of the drawn one, and the rest is drawn as before
   seed: Int,
   order: descriptions.Order,
 ) {
-  var plain = World(seed)
-  plain.survey()
+  var plain = games.surveyed(seed)
   var ordered = copy plain
   plain.settle(none)
   ordered.settle(none, Description { order })
@@ -239,8 +233,7 @@ test "giving a wave words that it would have coined changes only whose they are"
 test "the player's sounds take the place of a wave's own, and nothing is drawn for them" (
   seed: Int,
 ) {
-  var own = World(seed), rng = random.new(seed)
-  own.survey()
+  var own = games.surveyed(seed), rng = random.new(seed)
   var given = copy own
   accent = games.any_accent(edit rng)
   own.accents[0] = accent
@@ -251,8 +244,7 @@ test "the player's sounds take the place of a wave's own, and nothing is drawn f
 
 test "a wave whose sounds could spell English never draws that name" {
   accent = accents.parse("l m n p t -ng -sh e i") else panic("those are enough")
-  var history = World(1), seed = 0
-  history.survey()
+  var history = games.surveyed(1), seed = 0
   loop {
     var dice = random.new(seed)
     if sounds.spell(accent.coin(2, edit dice)) == "english" { break }
@@ -268,8 +260,7 @@ test "picks overrule chance in where a wave settles and what it learns, and in n
   seed: Int,
   calling: Calling,
 ) {
-  var plain = World(seed), rng = random.new(seed)
-  plain.survey()
+  var plain = games.surveyed(seed), rng = random.new(seed)
   plain.settle(:traders)
   picked = games.any_picks(plain, edit rng)
   places = plain.places.filter(place => picked.has(place.site.number))
@@ -293,8 +284,7 @@ test "picks overrule chance in where a wave settles and what it learns, and in n
 }
 
 test "picking the names that chance would have translated changes nothing" (seed: Int) {
-  var plain = World(seed)
-  plain.survey()
+  var plain = games.surveyed(seed)
   var picky = copy plain, picked = Set<Int>()
   plain.settle(:traders)
   for at, place in plain.places {

@@ -12,7 +12,6 @@ import ./names { Name, Part, Style }
 import ./peoples { Calling, People }
 import ./places { Place }
 import ./samples
-import ./session { Session }
 import ./sounds { Sound }
 import ./world { World }
 
@@ -494,56 +493,5 @@ test "a borrowing changes a screened run whatever is around it, and nothing else
   letters = sounds.spell(before) + run.name + sounds.spell(after)
   for accent in 0..accents.all.size {
     _ = check_every_split(letters, samples.settlers(accent, is_head_first))
-  }
-}
-
-table Glance | line: Str {
-  map        | "map"
-  walk       | "walk"
-  look       | "look"
-  guide      | "guide"
-  gazetteer  | "gazetteer 3"
-  glossary   | "glossary"
-  refused    | "settle tourists"
-}
-
-test "a history depends on the seed and what's done, and not on what's looked at" (
-  seed: Int,
-  glances: [Glance; 3],
-) {
-  var plain = Session(seed), curious = Session(seed)
-  for at, line in ["survey", "settle", "settle"] {
-    _ = curious.answer(glances[at].line)
-    expect curious.answer(line) == plain.answer(line)
-  }
-
-  expect curious.answer("guide") == plain.answer("guide")
-}
-
-test "whatever is typed, the game goes on" (name: Text, operand: Text) {
-  var game = Session(7)
-  for line in [name, "name {name}", "survey", "settle", "guide {operand}", "guide", "gazetteer"] {
-    reply = game.answer(line)
-    expect not reply.is_empty() and not reply.replace("\n", "").has_controls()
-  }
-}
-
-test "however a wave is described, the game goes on" (typed: Text) {
-  var game = Session(7)
-  commands = [
-    "people",
-    "word",
-    "word hill",
-    "sounds",
-    "sounds p t k m n a i",
-    "order",
-    "translate",
-    "glossary",
-  ]
-  lines = commands.map(command => "{command} {typed}")
-    + ["survey", "settle", "settle", "glossary {typed}"]
-  for line in lines {
-    reply = game.answer(line)
-    expect not reply.is_empty() and not reply.replace("\n", "").has_controls()
   }
 }

@@ -61,3 +61,31 @@ test "apostrophes never move a capital, in anything that's printed" (seed: Int) 
   _ = game.answer("name {with_apostrophes("old", edit rng)} '{with_apostrophes("arry", edit rng)}")
   expect game.history.places[0].title().replace("'", "") == "Old Arry"
 }
+
+test "whatever is typed, the game goes on" (name: Text, operand: Text) {
+  var game = Session.new(7)
+  for line in [name, "name {name}", "survey", "settle", "guide {operand}", "guide", "gazetteer"] {
+    reply = game.answer(line)
+    expect not reply.is_empty() and not reply.replace("\n", "").has_controls()
+  }
+}
+
+test "however a wave is described, the game goes on" (typed: Text) {
+  var game = Session.new(7)
+  commands = [
+    "people",
+    "word",
+    "word hill",
+    "sounds",
+    "sounds p t k m n a i",
+    "order",
+    "translate",
+    "glossary",
+  ]
+  lines = commands.map(command => "{command} {typed}")
+    + ["survey", "settle", "settle", "glossary {typed}"]
+  for line in lines {
+    reply = game.answer(line)
+    expect not reply.is_empty() and not reply.replace("\n", "").has_controls()
+  }
+}

@@ -40,3 +40,26 @@ test "a wave's glossary can be asked for by its name, read as a place's name is"
     .starts_with("The Uti came as pilgrims in year 94.\n")
   expect game.answer("glossary {each("U ti", "Ut", "1", "?")}") == "No such people have come."
 }
+
+table Glance | line: Str {
+  map        | "map"
+  walk       | "walk"
+  look       | "look"
+  guide      | "guide"
+  gazetteer  | "gazetteer 3"
+  glossary   | "glossary"
+  refused    | "settle tourists"
+}
+
+test "a history depends on the seed and what's done, and not on what's looked at" (
+  seed: Int,
+  glances: [Glance; 3],
+) {
+  var plain = Session.new(seed), curious = Session.new(seed)
+  for at, line in ["survey", "settle", "settle"] {
+    _ = curious.answer(glances[at].line)
+    expect curious.answer(line) == plain.answer(line)
+  }
+
+  expect curious.answer("guide") == plain.answer("guide")
+}

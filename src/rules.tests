@@ -15,12 +15,12 @@ import ./samples
 import ./sounds { Sound }
 import ./world { World }
 
-fn sound_of(name: Name) -> Text {
+fn written_letters(name: Name) -> Text {
   name.written().lower_ascii().replace(" ", "").replace("-", "").replace("'", "")
 }
 
 // This goes by whole words, since there's a "red" in "dredged chalk".
-fn is_described_as(word: Str, site: Site) -> Bool {
+fn has_ground(word: Str, site: Site) -> Bool {
   site.ground.description.trim_suffix(".").words().has(word)
 }
 
@@ -34,7 +34,7 @@ fn is_true_of(word: Str, site: Site, rival: Site) -> Bool {
     "south" => site.row > rival.row
     "east" => site.number > rival.number
     "west" => site.number < rival.number
-    else => is_described_as(word, site) and not is_described_as(word, rival)
+    else => has_ground(word, site) and not has_ground(word, rival)
   }
 }
 
@@ -57,14 +57,14 @@ fn without_runs(take spelling: Text) -> Text {
 }
 
 // `word` has the sounds that were `said`, but for vowels that the screen could have changed.
-fn is_like(word: [Sound], said: [Sound]) -> Bool {
+fn is_like_but_for_screen(word: [Sound], said: [Sound]) -> Bool {
   said.size == word.size and every at, sound in said {
     sound == word[at] or (word[at].is_vowel() and sound == if word[at] == :a { :i } else { :a })
   }
 }
 
 // Leaves out the first of two sounds that spell kh, ng, sh or th, if the player didn't give that.
-fn as_given(word: [Sound], accent: Accent) -> List<Sound> {
+fn without_stray_pairs(word: [Sound], accent: Accent) -> List<Sound> {
   given = (accent.consonants + accent.endings).map(sound => sound.name)
   var kept = List<Sound>()
   for at, sound in word {
@@ -77,11 +77,11 @@ fn as_given(word: [Sound], accent: Accent) -> List<Sound> {
 }
 
 // The start of `source` that wore down to `part`, as it was before the screen.
-fn worn(source: Part, part: Part, accent: Accent) -> List<Sound>? {
+fn unscreened_start(source: Part, part: Part, accent: Accent) -> List<Sound>? {
   adapted = accent.adapt(source.sounds)
   for size in part.sounds.size..=adapted.size {
-    start = as_given(adapted[..size], accent)
-    if is_like(start, part.sounds) { return start }
+    start = without_stray_pairs(adapted[..size], accent)
+    if is_like_but_for_screen(start, part.sounds) { return start }
   }
 
   none
@@ -96,10 +96,11 @@ fn check_borrowing(found: Name, made: Name, people: People) {
     skipped = sources[next..].find_where(source => {
       source.meaning == part.meaning
         and source.language == part.language
-        and worn(source, part, people.accent) is not none
+        and unscreened_start(source, part, people.accent) is not none
     }) else panic("{part.spelling} isn't in {found.written()}")
 
-    start = worn(sources[next + skipped], part, people.accent) else panic("it was just found")
+    start =
+      unscreened_start(sources[next + skipped], part, people.accent) else panic("it was just found")
     unscreened.add(sounds.spell(start))
     next += skipped + 1
     expect part.spelling == sounds.spell(part.sounds) and sounds.syllable_count(part.sounds) > 0
@@ -195,14 +196,14 @@ fn check_step(history: World, place: Place, before: Name, step: Step) {
 fn gained_a_word(place: Place, shared: Name, by: Str) -> Bool {
   record = place.lineage else return false
   for at, step in record.steps {
-    had_name = sound_of(record.name_before(at)) == sound_of(shared)
+    had_name = written_letters(record.name_before(at)) == written_letters(shared)
     if step.change is :distinguished(..) and step.by == by and had_name { return true }
   }
 
   false
 }
 
-fn check_rules(history: World, earlier: [Place]) {
+fn check_record(history: World, earlier: [Place]) {
   var taken = Set<(Int, Text)>()
   for at, place in history.places {
     if earlier[at].lineage is some(was) {
@@ -219,8 +220,8 @@ fn check_rules(history: World, earlier: [Place]) {
     }
 
     expect place.title() == name.written()
-    expect not taken.has((at / 5, sound_of(name)))
-    taken.add((at / 5, sound_of(name)))
+    expect not taken.has((at / 5, written_letters(name)))
+    taken.add((at / 5, written_letters(name)))
   }
 }
 
@@ -263,7 +264,7 @@ fn check_description(move: Move) {
 }
 
 // Someone who reads what the wave has coined and borrowed finds only the sounds that it was given.
-fn check_spellings(move: Move) {
+fn check_given_sounds(move: Move) {
   people = move.people else return
   accent = move.described.accent else return
   own = accent.consonants + accent.endings + accent.vowels
@@ -299,11 +300,11 @@ fn check_picks(move: Move) {
   }
 }
 
-fn play(seed: Int, namings: Namings, waves: [Calling]) {
+fn check_game(seed: Int, namings: Namings, waves: [Calling]) {
   games.play(seed, namings, waves, move => {
-    check_rules(move.after, move.before.places)
+    check_record(move.after, move.before.places)
     check_description(move)
-    check_spellings(move)
+    check_given_sounds(move)
     check_picks(move)
   })
 }
@@ -358,7 +359,7 @@ test "the rules hold after every naming and every wave" (
   namings: Namings,
   waves: Waves,
 ) {
-  play(seed, namings, waves)
+  check_game(seed, namings, waves)
 }
 
 test "a people spell only the sounds that they were given, however often two of those meet" (
@@ -370,8 +371,8 @@ test "a people spell only the sounds that they were given, however often two of 
   before = history
   described = Description { accent: games.crowded_accent(edit rng) }
   history.settle(:raiders, described)
-  check_spellings(Move { before, after: history, people: history.settlers.last(), described })
-  check_rules(history, before.places)
+  check_given_sounds(Move { before, after: history, people: history.settlers.last(), described })
+  check_record(history, before.places)
 }
 
 test "a people leave out just the first sound of each stray pair, once a word is finished" (
@@ -382,7 +383,7 @@ test "a people leave out just the first sound of each stray pair, once a word is
   accent = games.crowded_accent(edit rng)
   invented = Accent { ..accent, is_given: false }
   var dice = copy rng
-  expect accent.coin(4, edit rng) == as_given(invented.coin(4, edit dice), accent)
+  expect accent.coin(4, edit rng) == without_stray_pairs(invented.coin(4, edit dice), accent)
 
   people = samples.settlers(0, is_head_first)
   for _ in 0..20 {
@@ -397,14 +398,14 @@ test "a people leave out just the first sound of each stray pair, once a word is
     // The screen may change other vowels in the two, and `check_borrowing` has judged those.
     in_full = adoption.borrow(found, People { ..people, accent: invented })
     expect consonants(made.spoken().flat_map(part => part.sounds))
-      == consonants(as_given(in_full.spoken().flat_map(part => part.sounds), accent))
+      == consonants(without_stray_pairs(in_full.spoken().flat_map(part => part.sounds), accent))
   }
 }
 
 fn consonants(word: [Sound]) -> List<Sound> { word.filter(sound => not sound.is_vowel()) }
 
 test "the rules hold when every place is given the same name" {
-  play(each(0..3), games.all_called(each(Typed.all)), Calling.all)
+  check_game(each(0..3), games.all_called(each(Typed.all)), Calling.all)
 }
 
 // Which of a district's places lend their grounds to the start of a name.
@@ -418,7 +419,7 @@ test "telling apart finishes, however many rounds it takes" (seed: Int, starts: 
     grounds = lenders.map(lender => history.places[lender].site.ground.name).join(" ")
     earlier = history.places
     history.name_place(at, names.parse("{grounds} {Typed.everywhere.text}"))
-    check_rules(history, earlier)
+    check_record(history, earlier)
   }
 }
 
@@ -443,10 +444,10 @@ test "telling apart finishes when the player's words are all alike" (
 
   earlier = history.places
   history.settle(:traders, described)
-  check_rules(history, earlier)
+  check_record(history, earlier)
 }
 
-test "the rules hold after many waves" { play(1, [], Calling.all.repeat(8)) }
+test "the rules hold after many waves" { check_game(1, [], Calling.all.repeat(8)) }
 
 // Borrows a name of two parts, split after each of these letters in turn, and returns the results.
 fn check_every_split(letters: Str, people: People) -> List<Text> {

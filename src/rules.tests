@@ -11,6 +11,8 @@ import ./lineage { Step }
 import ./names { Name, Part, Style }
 import ./peoples { Calling, People }
 import ./places { Place }
+import ./rules/describing { check_description }
+import ./rules/picking { check_picks }
 import ./samples
 import ./sounds { Sound }
 import ./world { World }
@@ -225,44 +227,6 @@ fn check_record(history: World, earlier: [Place]) {
   }
 }
 
-// The wave is as the player described it, and so is every word that it put in a name. Which vowels
-// of a borrowing the screen may change is up to `check_borrowing`.
-fn check_description(move: Move) {
-  people = move.people else return
-  described = move.described
-  language = people.language
-  if described.name is some(name) { expect language.name == name }
-  if described.order is some(order) { expect language.style == order.style() }
-  if described.accent is some(accent) { expect people.accent == accent }
-  own = people.accent.consonants + people.accent.endings + people.accent.vowels
-
-  given = described.words.spellings
-  expect given.all((meaning, _) => language.words.has(meaning))
-  var spellings = Set<Text>()
-  for meaning, word in language.words {
-    part = language.word(meaning)
-    spellings.add(part.spelling.replace("'", ""))
-    if given.get(meaning) is some(spelling) {
-      expect part.spelling == spelling and word is :given(_)
-    } else {
-      expect part.sounds.all(sound => own.has(sound)) and word is :coined(_)
-    }
-  }
-
-  expect spellings.size == language.words.size
-  for at in 0..15 {
-    for event in move.events(at) {
-      for part in event.step.name.parts {
-        if event.step.change is :borrowed {
-          expect part.sounds.all(sound => own.has(sound) or sound is :a | :i)
-        } else if part.language == language.name and given.get(part.meaning) is some(spelling) {
-          expect part.spelling == spelling
-        }
-      }
-    }
-  }
-}
-
 // Someone who reads what the wave has coined and borrowed finds only the sounds that it was given.
 fn check_given_sounds(move: Move) {
   people = move.people else return
@@ -288,18 +252,6 @@ fn strays(word: Str, allowed: [Sound]) -> List<Sound> {
   sounds.read_as_spelled(word.lower_ascii()).filter(sound => not allowed.has(sound))
 }
 
-// A picked name is put into their words and order, and after that it's at most told apart.
-fn check_picks(move: Move) {
-  people = move.people else return
-  for number in move.described.picked {
-    found = move.before.places[number - 1].name() else panic("it was named")
-    [first, ..] = move.events(number - 1) else panic("no. {number} was left alone")
-    expect first.step.change is :translated and first.step.name.style == people.language.style
-    expect first.step.name.parts == found.parts.map(part => people.language.word(part.meaning))
-    expect move.events(number - 1)[1..].all(event => event.step.change is :distinguished(..))
-  }
-}
-
 fn check_game(seed: Int, namings: Namings, waves: [Calling]) {
   games.play(seed, namings, waves, move => {
     check_record(move.after, move.before.places)
@@ -307,51 +259,6 @@ fn check_game(seed: Int, namings: Namings, waves: [Calling]) {
     check_given_sounds(move)
     check_picks(move)
   })
-}
-
-test "picked names are translated, however they came about" {
-  var origins = Set<Text>()
-  games.play_samples(move => {
-    check_picks(move)
-    for number in move.described.picked {
-      origins.add(match move.before.places[number - 1].lineage?.steps.last()?.change {
-        none => "named"
-        some(:translated) => "translated"
-        some(:mistaken) => "mistaken"
-        some(:distinguished(..)) => "told apart"
-        else => panic("that leaves a borrowed part, or is never a wave's last step")
-      })
-    }
-  })
-
-  expect origins.keys().sorted() == ["mistaken", "named", "told apart", "translated"]
-}
-
-test "settlers put the player's words to every use" {
-  var uses = Set<Text>()
-  games.play_samples(move => {
-    check_description(move)
-    for at in 0..15 {
-      for event in move.events(at) {
-        has_given_word = event.step.name.parts.any(part => {
-          part.language == event.step.by
-            and move.described.words.spellings.has(part.meaning)
-            and not event.found.parts.has(part)
-        })
-
-        if not has_given_word { continue }
-        uses.add(match event.step.change {
-          :translated => "translate"
-          :extended(_) => "add"
-          :distinguished(..) => "tell apart"
-          :mistaken => "mistake"
-          :borrowed | :shortened(_) => panic("that adds no word of their own")
-        })
-      }
-    }
-  })
-
-  expect uses.keys().sorted() == ["add", "mistake", "tell apart", "translate"]
 }
 
 test "the rules hold after every naming and every wave" (

@@ -1,20 +1,20 @@
 // Plays whole games, and checks the rules in NOTES.md against the record. The checks are written
 // from the rules' words, and don't use the code that enforces them.
 import random
-import ./accents { Accent }
-import ./adoption
 import ./descriptions { Description }
 import ./distinctions { Comparison }
-import ./games { Move, Namings, Typed, Waves }
+import ./games { Namings, Typed, Waves }
 import ./island { Ground, Site }
 import ./lineage { Step }
-import ./names { Name, Part, Style }
+import ./names { Name }
 import ./peoples { Calling, People }
 import ./places { Place }
+import ./rules/borrowing { check_borrowing }
 import ./rules/describing { check_description }
+import ./rules/given_sounds { check_given_sounds }
 import ./rules/picking { check_picks }
-import ./samples
-import ./sounds { Sound }
+import ./rules/screening { check_screened }
+import ./sounds
 import ./world { World }
 
 fn written_letters(name: Name) -> Text {
@@ -40,82 +40,6 @@ fn is_true_of(word: Str, site: Site, rival: Site) -> Bool {
   }
 }
 
-// A run of letters that settlers never spell, and what a borrowing has in its place.
-table Run | instead: Str {
-  fag     | "fig"
-  fuk     | "fak"
-  kike    | "kake"
-  kunt    | "kant"
-  nig     | "nag"
-  rape    | "ripe"
-  shit    | "shat"
-}
-
-fn has_run(text: Str) -> Bool { Run.all.any(run => text.lower_ascii().contains(run.name)) }
-
-fn without_runs(take spelling: Text) -> Text {
-  for run in Run.all { spelling = spelling.replace(run.name, run.instead) }
-  spelling
-}
-
-// `word` has the sounds that were `said`, but for vowels that the screen could have changed.
-fn is_like_but_for_screen(word: [Sound], said: [Sound]) -> Bool {
-  said.size == word.size and every at, sound in said {
-    sound == word[at] or (word[at].is_vowel() and sound == if word[at] == :a { :i } else { :a })
-  }
-}
-
-// Leaves out the first of two sounds that spell kh, ng, sh or th, if the player didn't give that.
-fn without_stray_pairs(word: [Sound], accent: Accent) -> List<Sound> {
-  given = (accent.consonants + accent.endings).map(sound => sound.name)
-  var kept = List<Sound>()
-  for at, sound in word {
-    pair = "{sound.name}{word.get(at + 1)?.name else ""}"
-    is_stray = at + 1 < word.size and pair is "kh" | "ng" | "sh" | "th" and not given.has(pair)
-    if not (accent.is_given and is_stray) { kept.push(sound) }
-  }
-
-  kept
-}
-
-// The start of `source` that wore down to `part`, as it was before the screen.
-fn unscreened_start(source: Part, part: Part, accent: Accent) -> List<Sound>? {
-  adapted = accent.adapt(source.sounds)
-  for size in part.sounds.size..=adapted.size {
-    start = without_stray_pairs(adapted[..size], accent)
-    if is_like_but_for_screen(start, part.sounds) { return start }
-  }
-
-  none
-}
-
-// Each part is the start of one of the old parts as these people say it, and they keep their order.
-// A vowel differs only where it's the first of a screened run, and there it always does.
-fn check_borrowing(found: Name, made: Name, people: People) {
-  sources = found.spoken()
-  var next = 0, unscreened = ""
-  for part in made.spoken() {
-    skipped = sources[next..].find_where(source => {
-      source.meaning == part.meaning
-        and source.language == part.language
-        and unscreened_start(source, part, people.accent) is not none
-    }) else panic("{part.spelling} isn't in {found.written()}")
-
-    start =
-      unscreened_start(sources[next + skipped], part, people.accent) else panic("it was just found")
-    unscreened.add(sounds.spell(start))
-    next += skipped + 1
-    expect part.spelling == sounds.spell(part.sounds) and sounds.syllable_count(part.sounds) > 0
-  }
-
-  expect made.written().lower_ascii() == without_runs(unscreened)
-
-  // It only wears down if it's longer than four syllables.
-  in_full = sources.sum(source => sounds.syllable_count(people.accent.adapt(source.sounds)))
-  syllables = made.parts.sum(part => sounds.syllable_count(part.sounds))
-  expect if in_full <= 4 { syllables == in_full } else { syllables <= 4 }
-}
-
 // The new words are the people's own, and sound like what they replace without meaning the same.
 fn check_mistake(found: Name, made: Name, people: People) {
   var replaced = found, words = made
@@ -135,25 +59,12 @@ fn check_mistake(found: Name, made: Name, people: People) {
   expect 4 * sounds.distance(heard, said) <= 5 * heard.size
 }
 
-// Blanks the words that the player gave a wave, but not a borrowing of one.
-fn without_given_words(take name: Name, history: World) -> Name {
-  for edit part in name.parts {
-    people =
-      history.settlers.first_where(people => people.language.name == part.language) else continue
-    is_given = people.language.words.get(part.meaning) is some(:given(_))
-    if is_given and not part.is_fossil { part.spelling = "?" }
-  }
-
-  name
-}
-
 fn check_step(history: World, place: Place, before: Name, step: Step) {
   people = history.settlers.first_where(people => people.language.name == step.by)
   meanings_before = before.parts.map(part => part.meaning)
   meanings = step.name.parts.map(part => part.meaning)
   if people is some(settlers) {
-    expect not has_run(without_given_words(step.name, history).written())
-      and not has_run(settlers.language.name)
+    check_screened(step, settlers, history)
     for part in step.name.parts {
       is_new = not part.is_fossil and not before.parts.has(part)
       if is_new { expect part == settlers.language.word(part.meaning) }
@@ -205,7 +116,7 @@ fn gained_a_word(place: Place, shared: Name, by: Str) -> Bool {
   false
 }
 
-fn check_record(history: World, earlier: [Place]) {
+pub fn check_record(history: World, earlier: [Place]) {
   var taken = Set<(Int, Text)>()
   for at, place in history.places {
     if earlier[at].lineage is some(was) {
@@ -227,31 +138,6 @@ fn check_record(history: World, earlier: [Place]) {
   }
 }
 
-// Someone who reads what the wave has coined and borrowed finds only the sounds that it was given.
-fn check_given_sounds(move: Move) {
-  people = move.people else return
-  accent = move.described.accent else return
-  own = accent.consonants + accent.endings + accent.vowels
-  language = people.language
-  var coined = language.words.keys()
-    .filter(meaning => not move.described.words.spellings.has(meaning))
-    .map(meaning => language.word(meaning).spelling)
-  if move.described.name is none { coined.push(language.name) }
-  for word in coined { expect strays(word, own) == [] }
-
-  for at in 0..15 {
-    for event in move.events(at) {
-      if event.step.change is not :borrowed { continue }
-      expect strays(event.step.name.written(), own + [:a, :i]) == []
-    }
-  }
-}
-
-// The sounds that a word seems to have, other than those allowed.
-fn strays(word: Str, allowed: [Sound]) -> List<Sound> {
-  sounds.read_as_spelled(word.lower_ascii()).filter(sound => not allowed.has(sound))
-}
-
 fn check_game(seed: Int, namings: Namings, waves: [Calling]) {
   games.play(seed, namings, waves, move => {
     check_record(move.after, move.before.places)
@@ -268,48 +154,6 @@ test "the rules hold after every naming and every wave" (
 ) {
   check_game(seed, namings, waves)
 }
-
-test "a people spell only the sounds that they were given, however often two of those meet" (
-  seed: Int,
-  is_first: Bool,
-) {
-  var history = games.surveyed(seed), rng = random.new(seed)
-  if not is_first { history.settle(none) }
-  before = history
-  described = Description { accent: games.crowded_accent(edit rng) }
-  history.settle(:raiders, described)
-  check_given_sounds(Move { before, after: history, people: history.settlers.last(), described })
-  check_record(history, before.places)
-}
-
-test "a people leave out just the first sound of each stray pair, once a word is finished" (
-  seed: Int,
-  is_head_first: Bool,
-) {
-  var rng = random.new(seed)
-  accent = games.crowded_accent(edit rng)
-  invented = Accent { ..accent, is_given: false }
-  var dice = copy rng
-  expect accent.coin(4, edit rng) == without_stray_pairs(invented.coin(4, edit dice), accent)
-
-  people = samples.settlers(0, is_head_first)
-  for _ in 0..20 {
-    words = List.filled_by(
-      rng.between(1, 3),
-      _ => sounds.spell(invented.coin(rng.between(1, 3), edit rng)),
-    )
-    found = names.parse(words.join(" "))
-    made = adoption.borrow(found, People { ..people, accent })
-    check_borrowing(found, made, People { ..people, accent })
-
-    // The screen may change other vowels in the two, and `check_borrowing` has judged those.
-    in_full = adoption.borrow(found, People { ..people, accent: invented })
-    expect consonants(made.spoken().flat_map(part => part.sounds))
-      == consonants(without_stray_pairs(in_full.spoken().flat_map(part => part.sounds), accent))
-  }
-}
-
-fn consonants(word: [Sound]) -> List<Sound> { word.filter(sound => not sound.is_vowel()) }
 
 test "the rules hold when every place is given the same name" {
   check_game(each(0..3), games.all_called(each(Typed.all)), Calling.all)
@@ -355,51 +199,3 @@ test "telling apart finishes when the player's words are all alike" (
 }
 
 test "the rules hold after many waves" { check_game(1, [], Calling.all.repeat(8)) }
-
-// Borrows a name of two parts, split after each of these letters in turn, and returns the results.
-fn check_every_split(letters: Str, people: People) -> List<Text> {
-  var results = List<Text>()
-  for split in 1..=letters.size {
-    halves = [letters[..split], letters[split..]].filter(half => not half.is_empty())
-    spoken = halves.map(half => Part { ..names.english(half), sounds: sounds.read_plainly(half) })
-    for is_head_first in [false, true] {
-      found = names.from_spoken(spoken, Style { is_head_first })
-      made = adoption.borrow(found, people)
-      check_borrowing(found, made, people)
-      results.push(made.letters())
-    }
-  }
-
-  results
-}
-
-test "a borrowing changes each screened run in it, even two that touch or overlap" {
-  is_head_first = each(false, true)
-  var results = List<Text>()
-  for accent in 0..accents.all.size {
-    people = samples.settlers(accent, is_head_first)
-    for first in Run.all {
-      for second in Run.all {
-        results += check_every_split(first.name + second.name, people)
-        results += check_every_split(first.name + second.name[1..], people)
-      }
-    }
-  }
-
-  // Some accent can say each run, so none was passed over.
-  for run in Run.all { expect results.any(result => result.contains(run.instead)) }
-}
-
-type Few = List<Sound> where it.size <= 3
-
-test "a borrowing changes a screened run whatever is around it, and nothing else" (
-  before: Few,
-  run: Run,
-  after: Few,
-  is_head_first: Bool,
-) {
-  letters = sounds.spell(before) + run.name + sounds.spell(after)
-  for accent in 0..accents.all.size {
-    _ = check_every_split(letters, samples.settlers(accent, is_head_first))
-  }
-}

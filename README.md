@@ -1,35 +1,30 @@
 # Names on New Land
 
-Walk a freshly dredged island and name its hills, creeks and landings after whatever happens there.
-Waves of settlers with invented languages then borrow your names, translate them or mistake them
-for words of their own. Centuries later a guide tells you the legend of each name, and a gazetteer
-tells you the truth.
+This is a terminal game for worldbuilders, which grows place names that have a history. You walk a
+freshly dredged island and name its hills, creeks and landings after whatever happens there.
+Settlers with invented languages then borrow your names, translate them or mistake them for words of
+their own. Centuries later a guide tells you the legend of each name, and a gazetteer tells you the
+truth.
+
+An island has 15 places, five in each of three *districts*: the West End, the Midlands and the East
+End. Once every place has a name, settlers come in *waves*. Each wave is one people, with its own
+language and a *calling*, such as farmers, which decides how much of the local speech it learns. Two
+places in a district that end up with the same name are *namesakes*, and each then gains a word to
+tell it apart, as in North Haven and South Haven.
 
 ## Playing
+
+Build the program, and run it:
 
     stet build
     tmp/main
 
-It reads one command from each line. `--seed N` chooses the island, and the same seed and commands
-always give the same history.
+It shows you the island and the first place, with three suggestions for its name, and then reads one
+command from each line. `--seed N` chooses the island, and the same seed and commands always give
+the same history.
 
-| Command | What it does |
-|-|-|
-| `name WORDS` | Names the place where you stand, and walks on. `name a`, `b` or `c` takes a suggestion, and so does its letter followed by its words. |
-| `survey` | Lets the crew name the places that are left. |
-| `settle [CALLING]` | Brings the next wave. `traders` understand most, then `farmers`, `pilgrims` and `raiders`. Pilgrims mishear most. |
-| `people NAME` | Names the next wave. |
-| `word MEANING WORD` | Gives their word for a meaning. It sounds as it's spelled, with q and c (outside ch) as k, and x as ks. |
-| `sounds SOUNDS` | Gives their sounds: ch, kh, ng, sh, th, or any letter but c, q and x. A consonant begins syllables or, after a hyphen, ends them. It takes at least two vowels, and five consonants that begin syllables. Where two would meet and spell a kh, ng, sh or th that you didn't give, the first is left out. |
-| `order FORM` | Says how they'd write Goat Hill: `goat hill`, `hill goat`, `goat-hill` or `hill-goat`. |
-| `translate PLACE` | Has the next wave translate that place's name. |
-| `guide [PLACE]` | Tells the local legend of a name, or of them all. |
-| `gazetteer [PLACE]` | Gives the true descent of a name, or of them all. |
-| `glossary [PEOPLE]` | Lists a wave's words, or the latest wave's, and the names that they're in. |
-| `walk [PLACE]`, `look`, `map` | Go somewhere, see it, and draw the island. |
-| `help`, `quit` | List the commands, and leave. |
-
-A PLACE is its number on the map, or its present name. For a whole history at once:
+This plays a whole history on island 3. The crew name every place, three waves come, and then you
+ask about place 12:
 
     printf 'survey\nsettle\nsettle\nsettle\nguide 12\ngazetteer 12\n' | tmp/main --seed 3
 
@@ -62,6 +57,25 @@ That ends with:
                    name that says so already.
         In all: lakath (Gibin 'hill') + nen (Uti 'hill') + va (English 'sleepy') +
         do (English 'doctor') + thil (English 'hill'). It says 'hill' 3 times.
+
+### Commands
+A PLACE is its number on the map, or its present name.
+
+| Command | What it does |
+|-|-|
+| `name WORDS` | Names the place where you stand, and walks on. `name a`, `b` or `c` takes a suggestion, and so does its letter followed by its words. |
+| `survey` | Lets the crew name the places that are left. |
+| `settle [CALLING]` | Brings the next wave. `traders` understand most, then `farmers`, `pilgrims` and `raiders`. Pilgrims mishear most. |
+| `people NAME` | Names the next wave. |
+| `word MEANING WORD` | Gives their word for a meaning. It sounds as it's spelled, with q and c (outside ch) as k, and x as ks. |
+| `sounds SOUNDS` | Gives their sounds: ch, kh, ng, sh, th, or any letter but c, q and x. A consonant begins syllables or, after a hyphen, ends them. It takes at least two vowels, and five consonants that begin syllables. Where two would meet and spell a kh, ng, sh or th that you didn't give, the first is left out. |
+| `order FORM` | Says how they'd write Goat Hill: `goat hill`, `hill goat`, `goat-hill` or `hill-goat`. |
+| `translate PLACE` | Has the next wave translate that place's name. |
+| `guide [PLACE]` | Tells the local legend of a name, or of them all. |
+| `gazetteer [PLACE]` | Gives the true descent of a name, or of them all. |
+| `glossary [PEOPLE]` | Lists a wave's words, or the latest wave's, and the names that they're in. |
+| `walk [PLACE]`, `look`, `map` | These take you to a place, describe it, and draw the island. |
+| `help`, `quit` | These list the commands, and end the game. |
 
 ### A people of your own
 `people`, `word`, `sounds` and `order` describe the next wave. Use any of them, at any time. The
@@ -101,8 +115,8 @@ Then you can see what they made of it, and all of their language (shortened here
     ...
 
 ### Picking a name to be translated
-`translate PLACE` makes sure that the next wave translates a name, even if they're raiders. On
-island 40, type:
+`translate PLACE` *picks* a name, which makes sure that the next wave translates it, even if they're
+raiders. On island 40, type:
 
     name Goat Hill
     people Cymry
@@ -112,7 +126,7 @@ island 40, type:
     translate 1
     settle raiders
 
-The words that they pick up for it help them with other names too (shortened here):
+The words that they learn for it help them with other names too (shortened here):
 
     1.  Goat Hill > Bryn Gafr (translated: 'goat hill')
     ...
@@ -120,10 +134,12 @@ The words that they pick up for it help them with other names too (shortened her
 
 Pick as many places as you like, and the next `settle` uses them all up. They translate the name
 that the place has when they come, and add a word if that leaves it with a namesake. You can't pick
-a name that has a borrowed part, which the locals can no longer explain, or a word with an
+a name that has a borrowed part, which the locals can no longer explain, or an English word with an
 apostrophe, such as "Mabel's", which is taken for somebody's name.
 
 ### Playing an island again
+Nothing is saved, so to see a history again, give the same seed and the same commands.
+
 `people` changes only what a wave is called, unless a later wave would have drawn that name. But
 `word`, `sounds`, `order`, `translate` and a calling typed after `settle` may each change what
 chance does from then on, including who comes later. That's so even for the calling that would have
@@ -139,81 +155,57 @@ a short list is screened, so a rude word may still slip through. What you type s
 that includes the words that you give a people, until somebody borrows them.
 
 ## What's proved
-The proofs are about the record that the program keeps of a history. These gaps apply to every rule:
-- **Typing and printing** are only tested. That includes how a line is read, that it reaches the
-  right command, which places a PLACE means, and all that's printed from the record.
-- **How a name is written** is only tested. The proofs follow each part's meaning, language and
-  sounds. They don't show that its letters match those sounds or the glossary, or that the parts
-  come out in the right order.
-- **Which letters count** when two names or words are compared is only tested.
-- **That a command finishes** is only tested. The proofs say what's true once it has.
+The program keeps a record of each name: how it was first given, and every step since. The compiler
+proves these things of that record, for any island and any command that finishes.
 
-The numbers are those of the rules in NOTES.md.
-
-1. No command changes or loses a place's original naming, or any step since. The present name is the
-   result of the last step, and each step's name comes from the name before it:
-   - A borrowing has only parts of the old name, none of them understood any more. That it sounds
-     like the old name is only tested.
-   - A mistake has one or two of the settlers' words, and may keep one part of the old name. The
-     words mean something other than the parts that they replace, and sound like them by the
-     program's own measure, which is only tested.
-   - A name that's lengthened or told apart gains one word and keeps the rest. One that's cut short
-     keeps one of its parts.
-
-   A wave adds a step to every name in the districts that it settles, and to no other. The record
-   credits those steps to the wave by its name. That no two waves share a name is only tested.
-2. A wave translates a name only if it has learned every part, and none is a borrowed sound. The
-   translation has the same meanings, part for part. A wave cuts a name down only to a word that it
-   has learned for a kind of place, such as 'hill'. It learns words only from the languages spoken
-   in the districts that it settles, and all that's understood of a name is in its district's
-   language. That settlers ever learn, translate or cut by chance, and that the kind is the place's
-   own, are only tested.
-3. After a naming or a wave, no two places in a district have the same name. When namesakes are told
-   apart, each of them gains a word.
-4. A distinguishing word is true of the place, and false of every other in the district that had the
-   name at that moment. The record lists just those places, and there's at least one. Each word
-   means what you'd expect, and has the reason to match, as 'upper' has "it stands higher".
-5. The guide, the gazetteer and the glossary are only tested.
-6. A command that's refused changes nothing. Only `name`, `survey` and `settle` change the history
-   or its random numbers. A game can't read the clock, a file or anything else but its seed and its
-   commands. It isn't proved that looking leaves your description of the next wave alone, or that it
-   picks no place.
-7. No borrowing spells a screened run of letters, even across its parts, and nor does any word that
-   a wave coined. That the list has the right seven runs, and that a borrowing changes just the
-   right vowel, are only tested.
-8. A wave has the name, the words, the sounds and the order in its description, and no two of its
-   meanings share a word. A word is refused as a repeat just when you've given it for another
-   meaning, and giving one changes no other. That `people`, `word`, `sounds` and `order` build that
-   description, and that `settle` uses it, are only tested.
-9. A wave's coined words have only its own sounds. So do its borrowings, but for a and i. If you
-   gave the sounds, no two that meet in a coined word or a borrowing spell one that you didn't give,
-   even where one part meets the next. That a and i come only from the screen, that just the right
-   sound is left out, and that the wave's own name keeps to its sounds, are only tested.
-10. `translate` picks just the places that you mean, and a pick lasts until the next wave. That wave
-    translates the name that the place has by then, part for part, into its own language, and does
-    nothing more to it than add distinguishing words. The translation is recorded with the wave's
-    word order. A named place is refused only if a name that you meant has a borrowed part or
-    somebody's name in it. Which words count as somebody's name is only tested.
-11. `translate` changes nothing of the history or its random numbers, and no pick outlasts a wave.
-12. That you can keep a coined word without changing the rest of the wave is only tested.
+- **Nothing is lost.** No command changes or drops a place's first name or any step since. Each step
+  makes its name out of the one before, and the last gives the present name.
+- **A wave touches just its own districts.** It adds a step to every name there, and to no other.
+- **Settlers translate only what they've learned.** They learn words only from the languages of the
+  districts that they settle. A translation has the same meanings, part for part, and a name is cut
+  short only to a word that they've learned.
+- **Namesakes are told apart.** No two places in a district are left with the same name. Each
+  namesake gains a word that's true of it, and false of the others that had the name at that moment.
+- **Rude words are screened.** No coined word of a wave's language, and no borrowing, spells
+  anything on the screened list.
+- **A wave matches its description.** It has the name, the words, the sounds and the order that are
+  in it, and no two of its meanings share a word.
+- **A wave keeps to its sounds.** It coins and borrows with no others, but for a and i in a
+  borrowing. If you gave the sounds, no two that meet there spell one that you didn't give.
+- **A pick is kept.** The next wave translates the name that the place has by then, and at most adds
+  words to tell it apart. No later wave is bound. A named place is refused only if a name that you
+  meant has a borrowed part or somebody's name in it.
+- **Looking is safe.** Only `name`, `survey` and `settle` change the history or its random numbers,
+  and a refused command changes nothing. A game reads nothing but its seed and its commands.
 
 ## What's only tested
-Tests watch generated and fixed games, move by move (src/games.tests). Each is played with invented
-waves, and again with waves that are described and may have names picked for them:
-- The record is checked against rules 1 to 4 and 7 to 10, and each wave's choices against what it
-  had learned.
-- Every word of the gazetteer, and of the reports of waves and namesakes, is compared with what a
-  witness of those moves would say, including the years, the reasons and the counts.
-- The guide names the locals' language, gives the meaning that they hear, and knows nothing of what
-  a borrowed part once meant.
-- Every wave's glossary is compared with a search of the present names.
+The proofs stop at the record. Everything else is only tested, including these:
 
-Other tests cover how names are read, borrowed, screened and mistaken, that `people` changes only a
-wave's name, that a pick overrules chance without skipping a draw, the examples above, and a very
-long name, history and vocabulary in the built program.
+- **Typing:** how a line is read, which command it reaches and which places it means. That includes
+  how `people`, `word`, `sounds` and `order` build a description, that `settle` uses it, and that
+  looking leaves it and your picks alone.
+- **Printing:** all that's printed, including the guide, the gazetteer and the glossary. That
+  includes whether a name's letters match its sounds and the glossary, and the order of its parts.
+- **Comparing:** which letters count when two names or words are compared, which words count as
+  somebody's name, and what's on the screened list.
+- **Sound:** that a borrowing or a mistake sounds like the old name, which vowel the screen changes,
+  which sound is left out where two meet, and that a wave's own name keeps to its sounds.
+- **Chance:** that settlers ever learn, translate or cut a name short unasked, that they cut it to
+  the word for its own kind of place, that no two waves share a name, and that you can keep a coined
+  word without changing the rest of its wave.
+- **Finishing:** that every command ends, even with a very long name, history or vocabulary.
 
-Some things are checked at run time, and the program stops if one is false:
-- A place is named only once, and nobody settles until all are named.
-- No wave settles under a name of yours that's already taken.
-- A language has each word that's asked of it, including those of a picked name.
-- Indexes and arithmetic stay in range, where the compiler can't prove it.
+A few things are checked as the program runs, and it stops if one is false. A place is named only
+once, nobody settles until all are named, and no wave takes a name of yours that's already taken. A
+language has each word that's asked of it, and indexes and arithmetic stay in range.
+
+## Working on it
+`stet prove` checks the proofs, and `stet test --scripts` runs the tests. NOTES.md lists the rules.
+
+| Where | What's there |
+|-|-|
+| src/session.stet and src/session/ | These read each command and carry it out. |
+| src/world.stet | This holds the history. Players' histories depend on the order of its random draws. |
+| src/rules.tests and src/rules/ | These check each rule after every move of generated games. |
+| src/cases/ | These are whole games, grouped by subject, with what they should print. They include the examples above, and go through the real main. |
+| test/run.sh | This plays very large games through the built program. |
